@@ -1,0 +1,95 @@
+// Finds the words in a text, and says which of them a highlight covers.
+import unicode
+
+// The characters from `start` up to, but not including, `end`. They're counted in code points.
+pub data Span { start: Size, end: Size }
+
+pub fn Span.overlaps(self, other: Span) -> Bool { max(@start, other.start) < min(@end, other.end) }
+
+pub data Word { span: Span, letters: List<Char> }
+
+// Consecutive words of a passage, by their positions in it. There's always at least one.
+pub data Phrase { first: Size, end: Size } where first < end
+
+pub fn Phrase.size(self) -> Size { @end - @first }
+
+pub type Passage { pub readonly chars: List<Char>, pub readonly words: List<Word> }
+
+pub fn Passage.new(text: Str) -> Passage {
+  chars = text.char_list()
+  var words = List<Word>(), start: Size = 0
+  for at in 0..=chars.size {
+    if at < chars.size and is_in_word(chars, at) { continue }
+    if start < at {
+      words.push(Word { span: Span { start, end: at }, letters: copy chars[start..at] })
+    }
+
+    start = at + 1
+  }
+
+  Passage { chars, words }
+}
+
+// Returns the words that the span covers, even in part, or none if it covers no word.
+pub fn Passage.phrase_at(self, span: Span) -> Phrase? {
+  first = try @words.find_where(word => word.span.overlaps(span))
+  last = try @words.find_last_where(word => word.span.overlaps(span))
+  Phrase { first, end: last + 1 }
+}
+
+// Returns the span from the phrase's first letter to its last.
+pub fn Passage.span_of(self, phrase: Phrase) -> Span {
+  require phrase.end <= @words.size
+
+  Span { start: @words[phrase.first].span.start, end: @words[phrase.end - 1].span.end }
+}
+
+// A word that several of the spans cover is counted once.
+pub fn Passage.count_covered(self, spans: [Span]) -> Size {
+  @words.count(word => spans.any(span => word.span.overlaps(span)))
+}
+
+// ## Where a word ends
+
+type CharKind =
+  | letter  // also a digit, or a symbol that's read aloud, such as $ or %
+  | joiner  // punctuation that can be inside a word, as in "don't" or "1,500"
+  | sign    // a joiner that can also begin a number, as in "-3" or ".5"
+  | separator
+
+fn kind_of(char: Char) -> CharKind {
+  match char {
+    '.' | '-' | '–' => :sign
+    ',' | ':' | '\'' | '’' | '‐' | '‑' => :joiner
+    '%' | '‰' | '&' | '#' | '@' | '/' | '§' => :letter
+    else => if char.is_space() or is_punctuation(char) { :separator } else { :letter }
+  }
+}
+
+fn is_punctuation(char: Char) -> Bool { unicode.category(char).label.starts_with("P") }
+
+// Punctuation around a word isn't part of it, so a teammate can correct that without disturbing a
+// highlight. Punctuation that changes what the word says is part of it.
+fn is_in_word(chars: [Char], at: Size) -> Bool {
+  require at < chars.size
+
+  match kind_of(chars[at]) {
+    :letter => true
+    :joiner => is_between_letters(chars, at)
+    :sign => is_between_letters(chars, at) or begins_number(chars, at)
+    :separator => false
+  }
+}
+
+fn is_between_letters(chars: [Char], at: Size) -> Bool {
+  [at - 1, at + 1].all(side => chars.get(side) is some(char) and kind_of(char) is :letter)
+}
+
+// The last mark of "rose...5" or "rose--5" doesn't begin a number, but both marks of "-.5" do.
+fn begins_number(chars: [Char], at: Size) -> Bool {
+  require at < chars.size
+
+  if chars.get(at - 1) == chars[at] { return false }
+  digit_at = if chars[at] != '.' and chars.get(at + 1) == '.' { at + 2 } else { at + 1 }
+  chars.get(digit_at) is some(char) and char.is_digit()
+}
