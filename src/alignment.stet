@@ -38,7 +38,7 @@ fn number_words(passage: Passage, edit numbers: Map<List<Char>, Int>) -> List<In
 
 // The time that this takes grows with the product of the texts' sizes. Its memory grows with the
 // new text's size times the number of phrases.
-pub fn Aligner.score(self, phrases: [Phrase]) -> List<Scores> {
+pub fn Aligner.score(self, phrases: [Phrase]) -> Map<Phrase, Scores> {
   require every phrase in phrases { phrase.end <= @old_words.size }
 
   old_size = @old_words.size
@@ -51,7 +51,7 @@ pub fn Aligner.score(self, phrases: [Phrase]) -> List<Scores> {
   rows_after = rows_at(rests, @old_words.reversed(), @new_words.reversed())
   best = rows_before[old_size].apart[new_size]
 
-  phrases.map(phrase => {
+  Map.of(phrases, phrase => {
     before = rows_before[phrase.first]
     after = rows_after[old_size - phrase.end]
 
@@ -63,7 +63,7 @@ pub fn Aligner.score(self, phrases: [Phrase]) -> List<Scores> {
     own = Score(2 * phrase.size() - 1)
     places = max(new_size - phrase.size() + 1, 0)
     if_at = List.filled_by(places, at => before.joined[at] + own + after.joined[places - 1 - at])
-    Scores { best, if_cut, if_at }
+    (phrase, Scores { best, if_cut, if_at })
   })
 }
 

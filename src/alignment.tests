@@ -6,7 +6,7 @@ fn top_score(alignments: [model.Alignment]) -> Int? {
 
 test "words that stay together score more than words that are scattered" {
   aligner = Aligner(Passage("the cat sleeps the dog barks"), Passage("the dog barks"))
-  scores = aligner.score([Phrase { first: 0, end: 1 }, Phrase { first: 3, end: 4 }])
+  scores = aligner.score([Phrase { first: 0, end: 1 }, Phrase { first: 3, end: 4 }]).values()
   expect scores[0].best == 5 and scores[0].if_at[0] == 4 and scores[0].if_cut == 5
   expect scores[1].best == 5 and scores[1].if_at[0] == 5 and scores[1].if_cut == 4
 }
@@ -22,8 +22,8 @@ test "the scores are those found by listing every alignment" (
 
   aligner = Aligner(Passage(model.text_of(old_text)), Passage(model.text_of(new_text)))
   all = model.all_alignments(old_text, new_text)
-  for index, scores in aligner.score(phrases) {
-    Phrase { first, end } = phrases[index]
+  for phrase, scores in aligner.score(phrases) {
+    Phrase { first, end } = phrase
     expect top_score(all) == Int(scores.best)
     expect top_score(all.filter(alignment => alignment.cuts(first, end))) == Int(scores.if_cut)
     for at in 0..new_text.size {

@@ -44,6 +44,27 @@ pub fn Passage.span_of(self, phrase: Phrase) -> Span {
   Span { start: @words[phrase.first].span.start, end: @words[phrase.end - 1].span.end }
 }
 
+// Returns each place that has the same words as the other passage's phrase.
+pub fn Passage.find_all(self, other: Passage, phrase: Phrase) -> List<Phrase> {
+  require phrase.end <= other.words.size
+
+  var places = List<Phrase>()
+  for first in 0..=@words.size - phrase.size() {
+    place = Phrase { first, end: first + phrase.size() }
+    if are_spelled_alike(@words[first..place.end], other.words[phrase.first..phrase.end]) {
+      places.push(place)
+    }
+  }
+
+  places
+}
+
+fn are_spelled_alike(these: [Word], those: [Word]) -> Bool {
+  require these.size == those.size
+
+  every at in 0..these.size { these[at].letters == those[at].letters }
+}
+
 // A word that several of the spans cover is counted once.
 pub fn Passage.count_covered(self, spans: [Span]) -> Size {
   @words.count(word => spans.any(span => word.span.overlaps(span)))
