@@ -1,0 +1,65 @@
+import ./quotation { Card, SavedHighlight }
+
+// Ana has marked "seas rise".
+fn marked_card(erased: List<offline.Name> = []) -> MarkedCard {
+  highlights: List<Highlight> = [Highlight { id: "h1", start: 4, end: 13 }]
+  MarkedCard { id: "a", text: "The seas rise fast", highlights, erased }
+}
+
+fn one_card(text: Str, highlights: List<SavedHighlight> = []) -> Quotation {
+  Quotation([("a", Card { version: 7, text, highlights })])
+}
+
+fn saved(debater: Str, id: Str, start: Size, end: Size) -> SavedHighlight {
+  SavedHighlight { id, debater, start, end }
+}
+
+test "a moved highlight is saved against the version that was read" {
+  current = one_card("seas rise")
+  plan = Plan("ana", marked_card(), current)
+  put: List<Highlight> = [Highlight { id: "h1", start: 0, end: 9 }]
+  expect plan.changes == [Change { card: "a", version: 7, put, remove: [] }]
+  expect plan.set_aside.is_empty() and plan.words_to_read("ana", current) == 2
+}
+
+test "a highlight across a split goes on both cards, and comes off one that lost its words" {
+  current = Quotation([
+    ("a", Card { version: 1, text: "The", highlights: [saved("ana", "h1", 0, 3)] }),
+    ("b", Card { version: 2, text: "seas" }),
+    ("c", Card { version: 3, text: "rise" }),
+    ("d", Card { version: 4, text: "fast" }),
+  ])
+  plan = Plan("ana", marked_card(), current)
+  put: List<Highlight> = [Highlight { id: "h1", start: 0, end: 4 }]
+  expect plan.changes == [
+    Change { card: "a", version: 1, put: [], remove: ["h1"] },
+    Change { card: "b", version: 2, put, remove: [] },
+    Change { card: "c", version: 3, put, remove: [] },
+    Change { card: "d", version: 4, put: [], remove: [] },
+  ]
+  expect plan.words_to_read("ana", current) == 2
+}
+
+test "a highlight that's already saved isn't sent again" {
+  expect Plan("ana", marked_card(), one_card("seas rise", [saved("ana", "h1", 0, 9)]))
+    .changes_nothing()
+}
+
+test "a teammate's highlight isn't mistaken for the debater's, even with the same id" {
+  current = one_card("seas rise fast", [saved("ben", "h1", 0, 9), saved("ben", "h2", 10, 14)])
+  plan = Plan("ana", marked_card(erased: ["h2"]), current)
+  expect plan.changes[0].put.size == 1 and plan.changes[0].remove.is_empty()
+  expect plan.words_to_read("ana", current) == 2
+}
+
+test "the debater's earlier highlights stay, and are read, unless they were erased" {
+  current = one_card("The seas rise fast", [saved("ana", "h2", 0, 8), saved("ana", "h3", 14, 18)])
+  plan = Plan("ana", marked_card(erased: ["h3", "never saved"]), current)
+  expect plan.changes[0].remove == ["h3"] and plan.words_to_read("ana", current) == 3
+}
+
+test "a highlight that's set aside changes nothing, even if it was saved before" {
+  plan = Plan("ana", marked_card(), one_card("seas rose", [saved("ana", "h1", 0, 9)]))
+  expect plan.changes_nothing()
+  expect plan.set_aside.map(each => (each.highlight.id, each.doubt)) == [("h1", Doubt.changed)]
+}
