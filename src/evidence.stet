@@ -1,0 +1,27 @@
+// The team's evidence server. README.md describes its API.
+import error
+import json { Json }
+import web
+import ./plan { Change }
+import ./quotation { Card }
+
+pub type Server { api: web.Client }
+
+pub fn Server.from_settings() -> Server {
+  api = web.from_env(url: "EVIDENCE_URL", bearer: "EVIDENCE_TOKEN")
+  Server { api: web.Client { ..api, retry: web.Retry { max_attempts: 3 } } }
+}
+
+// Returns none if the server has no such card.
+pub fn Server.card(self, id: Str) -> Card? {
+  @api.get_json<Card>("/cards/{id}") catch error.Error { cause: :missing, .. } { none }
+}
+
+data SaveRequest is Json { debater: Text, changes: List<Change> }
+
+// The server makes all of the changes, or else none, if any card's version isn't the one given.
+// This is sent only once, since the way to try again is to read the cards again.
+pub fn Server.save(self, debater: Str, changes: [Change]) {
+  body = json.encode(SaveRequest { debater, changes })
+  _ = @api.request("/highlights", web.Request { method: "POST", body: :json(body), effect: :once })
+}

@@ -1,0 +1,160 @@
+// These tests run the real main against a fake evidence server, on a simulated network and clock.
+import json { Json }
+import server/scenarios {
+  Behavior, CommandResult, FakeResponse, PeerRequest, Peers, checkpoint, peer_address, run_command,
+  set_peer, set_peer_behavior, write_file,
+}
+
+with scenarios
+
+// ## The fake server
+// Its types are written from README.md, and aren't the program's.
+
+data Mark is Json { id: Text, debater: Text, start: Int, end: Int }
+
+data StoredCard is Json {
+  version: Int = 1,
+  text: Text,
+  highlights: List<Mark> = [],
+  split_into: List<Text> = [],
+}
+
+data Put { id: Text, start: Int, end: Int }
+data CardChange { card: Text, version: Int, put: List<Put>, remove: List<Text> }
+data Save is Json { debater: Text, changes: List<CardChange> }
+
+shared type Evidence { cards: Map<Text, StoredCard> = Map() }
+
+Evidence is Peers {
+  fn respond(edit self, request: PeerRequest) -> FakeResponse {
+    if request.header("authorization") != "Bearer placeholder-token" {
+      return FakeResponse { status: 401 }
+    }
+
+    if request.route is ["GET", "cards", id] {
+      card = @cards.get(id) else return FakeResponse { status: 404 }
+      return FakeResponse { body: json.encode(card) }
+    }
+
+    // The only other request is a save, and it has no field but those that README.md gives.
+    expect request.route == ["POST", "highlights"]
+    save = json.decode_strict<Save>(request.body) catch e { panic("a malformed save: {e}") }
+    if save.changes.any(change => @cards.get(change.card)?.version != change.version) {
+      return FakeResponse { status: 409 }
+    }
+
+    for change in save.changes { @cards[change.card].apply(save.debater, change) }
+    FakeResponse { status: 204 }
+  }
+}
+
+fn StoredCard.apply(edit self, debater: Str, change: CardChange) {
+  gone = change.remove + change.put.map(put => put.id)
+  if gone.is_empty() { return }
+
+  @version += 1
+  @highlights.retain(mark => mark.debater != debater or not gone.has(mark.id))
+  for put in change.put {
+    @highlights.push(Mark { id: put.id, debater, start: put.start, end: put.end })
+  }
+}
+
+fn Evidence.store(edit self, id: Str, take card: StoredCard) { @cards[id] = card }
+
+// Returns what the debater has highlighted on the card.
+fn marked(card_id: Str, debater: Str) -> List<Text> {
+  card = Peers.cards[card_id]
+  card.highlights
+    .filter(mark => mark.debater == debater)
+    .map(mark => Text.from_chars(card.text.char_list()[mark.start..mark.end]))
+}
+
+with Peers = Evidence {}
+
+// ## Running the command
+
+// Ana marked "seas will rise", "cities flood" and "Crops fail".
+const ana_file = """
+  \{
+    "debater": "ana",
+    "words_per_minute": 60,
+    "cards": [
+      \{"id": "seas", "text": "In short, seas will rise and cities flood.", "highlights": [
+        \{"id": "h1", "start": 10, "end": 24}, \{"id": "h2", "start": 29, "end": 41}
+      ]},
+      \{"id": "crops", "text": "Crops fail in heat.", "highlights": [
+        \{"id": "h3", "start": 0, "end": 10}
+      ]}
+    ],
+    "speeches": [\{"name": "1AC", "cards": ["seas", "crops"]}, \{"name": "2AC", "cards": ["crops"]}]
+  }
+  """
+
+// Meanwhile, Ben has trimmed one card and highlighted it.
+fn with_server(story: fn()) {
+  bens = Mark { id: "h1", debater: "ben", start: 0, end: 4 }
+  Peers.store("seas", StoredCard { text: "seas will rise and cities flood.", highlights: [bens] })
+  Peers.store("crops", StoredCard { text: "Crops fail in heat." })
+
+  settings: [Str] = ["EVIDENCE_URL={peer_address("evidence")}", "EVIDENCE_TOKEN=placeholder-token"]
+  scenarios.run(main, autostart: false, settings: settings, files: [("ana.json", ana_file)], story)
+}
+
+fn expect_all_uploaded() {
+  expect marked("seas", "ana") == ["seas will rise", "cities flood"]
+  expect marked("crops", "ana") == ["Crops fail"]
+  expect marked("seas", "ben") == ["seas"]
+}
+
+// ## Uploading
+
+test "highlights are moved and saved, and a second upload saves nothing" {
+  with_server(() => {
+    expect run_command("ana.json").exit_code == 0
+    expect_all_uploaded()
+
+    since = checkpoint()
+    expect run_command("ana.json").exit_code == 0
+    expect since.outgoing_calls("POST").is_empty()
+  })
+}
+
+test "highlights follow their words onto the cards that theirs was split into" {
+  with_server(() => {
+    Peers.store("seas", StoredCard { text: "In short, seas will", split_into: ["cities/ü 2"] })
+    Peers.store("cities/ü 2", StoredCard { text: "rise, and cities flood." })
+    expect run_command("ana.json").exit_code == 0
+    expect marked("seas", "ana") == ["seas will"]
+    expect marked("cities/ü 2", "ana") == ["rise", "cities flood"]
+  })
+}
+
+test "a tied highlight isn't saved, and the card's others are" {
+  with_server(() => {
+    Peers.store("seas", StoredCard { text: "seas will rise. So cities flood, cities flood." })
+    expect run_command("ana.json").exit_code == 1
+    expect marked("seas", "ana") == ["seas will rise"]
+  })
+}
+
+test "a card that can't be read doesn't stop the others" {
+  with_server(() => {
+    set_peer_behavior("evidence", Behavior { path: "/cards/seas", body: each("<html>", "\{}") })
+    expect run_command("ana.json").exit_code == 3
+    expect marked("seas", "ana").is_empty() and marked("crops", "ana") == ["Crops fail"]
+  })
+}
+
+test "a file with a mistake in it is refused before any call" {
+  with_server(() => {
+    write_file("ana.json", ana_file.replace(`"end": 10`, `"end": 99`))
+    since = checkpoint()
+    expect run_command("ana.json") == CommandResult {
+      exit_code: 2,
+      stderr: "can't read the highlights: the highlight h3 needs start < end <= 19\n",
+    }
+
+    expect run_command("nobody.json").exit_code == 2
+    expect since.outgoing_calls("GET").is_empty()
+  })
+}
