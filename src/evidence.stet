@@ -25,3 +25,18 @@ pub fn Server.save(self, debater: Str, changes: [Change]) {
   body = json.encode(SaveRequest { debater, changes })
   _ = @api.request("/highlights", web.Request { method: "POST", body: :json(body), effect: :once })
 }
+
+// Says whether a save was refused because a teammate had changed one of its cards.
+pub fn is_stale(failure: error.Error) -> Bool { failure.code == "409" }
+
+pub fn got_no_answer(failure: error.Error) -> Bool {
+  failure.code.is_empty() and failure.cause is :down | :timed_out | :unknown | :gone
+}
+
+// If the server asks for a longer wait than this, the debater is better off being told.
+const max_wait: Duration = 1m
+
+pub fn is_worth_retrying(failure: error.Error) -> Bool {
+  is_stale(failure)
+    or (failure.retry_advice() is :retry | :outcome_unknown and failure.wait() <= max_wait)
+}

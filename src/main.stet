@@ -24,7 +24,7 @@ fn exit_code(outcome: Outcome) -> u8 {
   match outcome {
     :uploaded(receipt) => if receipt.set_aside.is_empty() { all_saved } else { needs_attention }
     :missing => needs_attention
-    :failed(_) => upload_incomplete
+    :failed(_) | :not_tried => upload_incomplete
   }
 }
 

@@ -1,5 +1,6 @@
 // These tests run the real main against a fake evidence server, on a simulated network and clock.
 import json { Json }
+import tasks
 import server/scenarios {
   Behavior, CommandResult, FakeResponse, PeerRequest, Peers, checkpoint, peer_address, run_command,
   set_peer, set_peer_behavior, write_file,
@@ -23,7 +24,8 @@ data Put { id: Text, start: Int, end: Int }
 data CardChange { card: Text, version: Int, put: List<Put>, remove: List<Text> }
 data Save is Json { debater: Text, changes: List<CardChange> }
 
-shared type Evidence { cards: Map<Text, StoredCard> = Map() }
+// Just before each save arrives, a teammate gives a card the next text in `racing_edits`.
+shared type Evidence { cards: Map<Text, StoredCard> = Map(), racing_edits: List<(Text, Text)> = [] }
 
 Evidence is Peers {
   fn respond(edit self, request: PeerRequest) -> FakeResponse {
@@ -39,6 +41,12 @@ Evidence is Peers {
     // The only other request is a save, and it has no field but those that README.md gives.
     expect request.route == ["POST", "highlights"]
     save = json.decode_strict<Save>(request.body) catch e { panic("a malformed save: {e}") }
+    if not @racing_edits.is_empty() {
+      (id, text) = @racing_edits.remove(0)
+      @cards[id].text = text
+      @cards[id].version += 1
+    }
+
     if save.changes.any(change => @cards.get(change.card)?.version != change.version) {
       return FakeResponse { status: 409 }
     }
@@ -60,6 +68,8 @@ fn StoredCard.apply(edit self, debater: Str, change: CardChange) {
 }
 
 fn Evidence.store(edit self, id: Str, take card: StoredCard) { @cards[id] = card }
+
+fn Evidence.race(edit self, id: Str, text: Str) { @racing_edits.push((id, text)) }
 
 // Returns what the debater has highlighted on the card.
 fn marked(card_id: Str, debater: Str) -> List<Text> {
@@ -156,5 +166,116 @@ test "a file with a mistake in it is refused before any call" {
 
     expect run_command("nobody.json").exit_code == 2
     expect since.outgoing_calls("GET").is_empty()
+  })
+}
+
+// ## Races and failures
+
+test "after a teammate's edit gets in first, the highlights are moved again" {
+  with_server(() => {
+    Peers.race("seas", "seas, yes, seas will rise and many cities flood.")
+    expect run_command("ana.json").exit_code == 0
+    expect_all_uploaded()
+  })
+}
+
+test "an edit that makes a tie in another part of a split card is noticed" {
+  with_server(() => {
+    Peers.store("seas", StoredCard { text: "seas will rise, cities flood.", split_into: ["more"] })
+    Peers.store("more", StoredCard { text: "Really." })
+    Peers.race("more", "Really, cities flood.")
+    expect run_command("ana.json").exit_code == 1
+    expect marked("seas", "ana") == ["seas will rise"] and marked("more", "ana").is_empty()
+  })
+}
+
+test "a card that keeps changing is given up on, with nothing saved" {
+  with_server(() => {
+    for round in 0..5 {
+      Peers.race("seas", "seas will rise {round} and cities flood.")
+    }
+
+    expect run_command("ana.json").exit_code == 3
+    expect marked("seas", "ana").is_empty() and marked("crops", "ana") == ["Crops fail"]
+  })
+}
+
+test "a save whose reply is lost is confirmed by reading the card" {
+  with_server(() => {
+    set_peer_behavior("evidence", Behavior { path: "/highlights", delay: 20s })
+    since = checkpoint()
+    expect run_command("ana.json").exit_code == 0
+    expect since.outgoing_calls("POST").size == 2
+    expect_all_uploaded()
+  })
+}
+
+test "a save that's forbidden, or put off for an hour, isn't sent again" {
+  with_server(() => {
+    response = scenarios.PeerResponse.status(each(403, 429))
+    headers: List<(Text, Text)> = [("retry-after", "3600")]
+    set_peer_behavior("evidence", Behavior { path: "/highlights", response, headers })
+    since = checkpoint()
+    expect run_command("ana.json").exit_code == 3
+    expect since.outgoing_calls("POST").size == 2
+  })
+}
+
+fn write_five_cards() {
+  cards = List.filled_by(5, n => offline.MarkedCard { id: "c{n}", text: "Seas rise." })
+  for card in cards { Peers.store(card.id, StoredCard { text: card.text }) }
+  write_file("five.json", json.encode(offline.Markup {
+    debater: "ana",
+    words_per_minute: 60,
+    cards,
+  }))
+}
+
+test "the upload stops once the server hasn't answered for three cards in a row" {
+  with_server(() => {
+    write_five_cards()
+    set_peer("evidence", each(:stall, :drop))
+    since = checkpoint()
+    expect run_command("five.json").exit_code == 3
+    expect not since.outgoing_calls("GET /cards/c2").is_empty()
+    expect since.outgoing_calls("GET /cards/c3").is_empty()
+  })
+}
+
+test "the upload goes on for as long as the server answers, however badly" {
+  with_server(() => {
+    write_five_cards()
+    set_peer_behavior(
+      "evidence",
+      each(Behavior { body: "<html>" }, Behavior { response: :status(500) }),
+    )
+    since = checkpoint()
+    expect run_command("five.json").exit_code == 3
+    expect since.outgoing_calls("GET").size == 5
+  })
+}
+
+test "whatever fails, a highlight is saved whole or not at all, and a second run finishes the job" {
+  with_server(() => {
+    Peers.store("seas", StoredCard { text: "seas will", split_into: ["cities"] })
+    Peers.store("cities", StoredCard { text: "rise and cities flood." })
+    is_saved = simulate(() => run_command("ana.json")).exit_code == 0
+    saved = marked("seas", "ana") + marked("cities", "ana")
+    expect saved == ["seas will", "rise", "cities flood"] or (saved.is_empty() and not is_saved)
+
+    expect run_command("ana.json").exit_code == 0
+    expect marked("seas", "ana") + marked("cities", "ana") == ["seas will", "rise", "cities flood"]
+    expect marked("crops", "ana") == ["Crops fail"]
+  })
+}
+
+test "two debaters can upload the same cards at once, and one of them twice" {
+  with_server(() => {
+    write_file("cy.json", ana_file.replace("ana", "cy").replace(`"end": 24`, `"end": 19`))
+    files = ["ana.json", "cy.json", "ana.json"]
+    runs = simulate(only: [], () => tasks.map(files, file => run_command(file)))
+    expect runs.all(run => run.exit_code == 0)
+    expect_all_uploaded()
+    expect marked("seas", "cy") == ["seas will", "cities flood"]
   })
 }

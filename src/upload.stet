@@ -1,5 +1,6 @@
 // Uploads each card's highlights: reads the card, plans the changes and saves them.
 import error
+import tasks
 import ./evidence { Server }
 import ./offline { MarkedCard, Markup }
 import ./plan { Plan, SetAside }
@@ -8,22 +9,68 @@ import ./quotation { Quotation }
 pub type Outcome =
   | uploaded(Receipt)
   | missing  // The server has no such card.
-  | failed(error.Error)
+  | failed(Failure)
+  | not_tried
 
 pub data Receipt { current: Quotation, set_aside: List<SetAside>, words_to_read: Size }
 
-// Returns an outcome for each of the file's cards. One card's failure doesn't stop the others.
+// `is_in_doubt` means that a save was sent and never confirmed, so it may have been made.
+pub data Failure { error: error.Error, is_in_doubt: Bool }
+
+const max_saves = 5
+const pause_between_saves: Duration = 500ms
+
+// On a tournament's dead network, waiting for every card to time out could take hours. It takes
+// several cards to stop the upload, so that one slow card can't block the rest for good.
+const max_unanswered_cards = 3
+
+// Returns an outcome for each of the file's cards.
 pub fn upload_all(server: Server, markup: Markup) -> List<Outcome> {
-  markup.cards.map(card => upload_card(server, markup.debater, card) catch e { :failed(e) })
+  var outcomes = List<Outcome>()
+  for card in markup.cards {
+    is_offline =
+      outcomes.last_items(max_unanswered_cards).count(is_unanswered) == max_unanswered_cards
+    outcomes.push(if is_offline { :not_tried } else { upload_card(server, markup.debater, card) })
+  }
+
+  outcomes
 }
 
+fn is_unanswered(outcome: Outcome) -> Bool {
+  match outcome {
+    :uploaded(_) | :missing => false
+    :failed(failure) => evidence.got_no_answer(failure.error)
+    :not_tried => true
+  }
+}
+
+// Each try starts from a new reading of the card, and aligns it with the offline text again. That
+// deals with a teammate's edit, and with a lost reply too, since a save that did get through leaves
+// nothing to change.
 fn upload_card(server: Server, debater: Str, marked: MarkedCard) -> Outcome {
-  current = quotation.gather(marked.id, id => server.card(id))
-  if current.parts.is_empty() { return :missing }
+  var saves = 0, is_in_doubt = false
+  loop {
+    current = quotation.gather(marked.id, id => server.card(id)) catch e {
+      return :failed(Failure { error: e, is_in_doubt })
+    }
 
-  plan = Plan(debater, marked, current)
-  if not plan.changes_nothing() { server.save(debater, plan.changes) }
+    if current.parts.is_empty() { return :missing }
 
-  words_to_read = plan.words_to_read(debater, current)
-  :uploaded(Receipt { current, set_aside: plan.set_aside, words_to_read })
+    plan = Plan(debater, marked, current)
+    if not plan.changes_nothing() {
+      saves += 1
+      server.save(debater, plan.changes) catch e {
+        is_in_doubt = is_in_doubt or not e.had_no_effect()
+        if saves == max_saves or not evidence.is_worth_retrying(e) {
+          return :failed(Failure { error: e, is_in_doubt })
+        }
+
+        _ = tasks.sleep(max(pause_between_saves * saves, e.wait()))
+        continue
+      }
+    }
+
+    words_to_read = plan.words_to_read(debater, current)
+    return :uploaded(Receipt { current, set_aside: plan.set_aside, words_to_read })
+  }
 }
