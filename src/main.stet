@@ -5,6 +5,7 @@ import cli
 import io
 import ./evidence { Server }
 import ./offline
+import ./report
 import ./upload { Outcome }
 
 // Uploads a debater's offline highlights to the server at EVIDENCE_URL, signed in by
@@ -37,5 +38,9 @@ fn main() -> u8 {
   server = Server.from_settings() catch e { return io.report(could_not_start, "{e}") }
 
   outcomes = upload.upload_all(server, markup)
+  io.write_stdout(report.write(markup, outcomes)) catch e {
+    return io.report(upload_incomplete, "the report was lost, so upload again to see it: {e}")
+  }
+
   outcomes.map(exit_code).max() else all_saved
 }
