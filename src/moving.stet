@@ -16,9 +16,17 @@ pub type Move = moved(Span) | set_aside(Doubt, places: List<Span>)
 // Scoring keeps a few numbers for each highlight and new word, so this bounds its memory.
 const batch_size = 256
 
+// A moved highlight covers exactly the same words, in the same order, as it did before.
+pub spec fn keeps_words(old_text: Passage, span: Span, new_text: Passage, move: Move) -> Bool {
+  if move is :moved(to) { new_text.words_under(to) == old_text.words_under(span) } else { true }
+}
+
 // Returns what happens to each of the old text's highlights.
 pub fn move_all(old_text: Passage, spans: [Span], new_text: Passage) -> List<Move> {
-  if old_text.chars == new_text.chars {
+  claim result.size == spans.size
+  claim every index, span in spans { keeps_words(old_text, span, new_text, result[index]) }
+
+  if old_text == new_text {
     return spans.map(span => {
       if old_text.phrase_at(span) is none { :set_aside(:no_words, []) } else { :moved(span) }
     })
@@ -26,18 +34,35 @@ pub fn move_all(old_text: Passage, spans: [Span], new_text: Passage) -> List<Mov
 
   aligner = Aligner(old_text, new_text)
   var moves = List<Move>()
-  for batch in spans.chunks(batch_size) {
+  while moves.size < spans.size {
+    invariant moves.size <= spans.size
+    invariant every index, move in moves { keeps_words(old_text, spans[index], new_text, move) }
+
+    batch = spans[moves.size..].first_items(batch_size)
     scores = aligner.score(batch.filter_map(span => old_text.phrase_at(span)))
-    for span in batch { moves.push(move_one(old_text, span, new_text, scores)) }
+    moves.append(batch.map(span => move_one(old_text, span, new_text, scores)))
   }
 
   moves
 }
 
 fn move_one(old_text: Passage, span: Span, new_text: Passage, scores: Map<Phrase, Scores>) -> Move {
+  claim keeps_words(old_text, span, new_text, result)
+
+  // A highlight moves only to a place that scores more than every other that has its words.
+  claim if result is :moved(to) and old_text.phrase_at(span) is some(phrase) {
+    any chosen: Phrase {
+      new_text.covers_exactly(to, chosen) and every other: Phrase {
+        if other != chosen and new_text.has_at(other, old_text, phrase) {
+          scores[phrase].if_at[other.first] < scores[phrase].if_at[chosen.first]
+        }
+      }
+    }
+  }
+
   phrase = old_text.phrase_at(span) else return :set_aside(:no_words, [])
   match choose(new_text.find_all(old_text, phrase), scores[phrase]) {
-    :only(place) => :moved(keep_margins(span, old_text.span_of(phrase), new_text.span_of(place)))
+    :only(place) => :moved(carry_over(old_text, span, phrase, new_text, place))
     :unsure(doubt, places) => :set_aside(doubt, places.map(place => new_text.span_of(place)))
   }
 }
@@ -46,6 +71,21 @@ type Choice = only(Phrase) | unsure(Doubt, places: List<Phrase>)
 
 // Chooses among the places that have a highlight's words.
 fn choose(places: [Phrase], scores: Scores) -> Choice {
+  claim if result is :only(chosen) { places.has(chosen) }
+
+  // The chosen place scores more than any other, and more than supposing that the words were cut.
+  claim if result is :only(chosen) {
+    scores.if_cut < scores.if_at[chosen.first] and every place in places {
+      place == chosen or scores.if_at[place.first] < scores.if_at[chosen.first]
+    }
+  }
+
+  // Nobody is asked about a highlight that has one best place.
+  claim if places.count(place => scores.if_at[place.first] >= scores.best) == 1
+      and scores.if_cut < scores.best {
+    result is :only(_)
+  }
+
   if places.is_empty() { return :unsure(:changed, []) }
 
   fitting = places.filter(place => scores.if_at[place.first] >= scores.best)
@@ -59,9 +99,33 @@ fn choose(places: [Phrase], scores: Scores) -> Choice {
 
 // Debaters often mark part of a word, such as the "nuc" of "nuclear". This leaves out the same
 // letters at each end of the new words as the highlight left out of the old ones.
-fn keep_margins(marked: Span, old_words: Span, new_words: Span) -> Span {
-  Span {
-    start: new_words.start + max(marked.start - old_words.start, 0),
-    end: new_words.end - max(old_words.end - marked.end, 0),
+fn carry_over(
+  old_text: Passage,
+  span: Span,
+  phrase: Phrase,
+  new_text: Passage,
+  place: Phrase,
+) -> Span {
+  proved require old_text.covers_exactly(span, phrase) and new_text.has_at(place, old_text, phrase)
+  claim new_text.covers_exactly(result, place)
+  claim new_text.words_under(result) == old_text.words_under(span)
+
+  from = old_text.span_of(phrase)
+  to = new_text.span_of(place)
+  moved = Span {
+    start: to.start + max(span.start - from.start, 0),
+    end: to.end - max(from.end - span.end, 0),
   }
+
+  spec last = phrase.end - phrase.first - 1
+  prove new_text.words[place.first].letters == old_text.words[phrase.first].letters
+  prove new_text.words[place.first + last].letters == old_text.words[phrase.first + last].letters
+  prove old_text.words[phrase.first].span.overlaps(span)
+    and old_text.words[phrase.end - 1].span.overlaps(span)
+  prove to.start <= moved.start < new_text.words[place.first].span.end
+  prove new_text.words[place.end - 1].span.start < moved.end <= to.end
+  prove moved.start < moved.end
+  proof words.reads_the_phrase(old_text, span, phrase)
+  proof words.reads_the_phrase(new_text, moved, place)
+  moved
 }

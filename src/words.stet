@@ -4,7 +4,16 @@ import unicode
 // The characters from `start` up to, but not including, `end`. They're counted in code points.
 pub data Span { start: Size, end: Size }
 
-pub fn Span.overlaps(self, other: Span) -> Bool { max(@start, other.start) < min(@end, other.end) }
+pub spec fn Span.has(self, at: Int) -> Bool { @start <= at < @end }
+
+pub fn Span.overlaps(self, other: Span) -> Bool {
+  claim result == any at: Int { @has(at) and other.has(at) }
+
+  spec first = max(@start, other.start)
+  prove if first < min(@end, other.end) { @has(first) and other.has(first) }
+
+  max(@start, other.start) < min(@end, other.end)
+}
 
 pub data Word { span: Span, letters: List<Char> }
 
@@ -14,6 +23,50 @@ pub data Phrase { first: Size, end: Size } where first < end
 pub fn Phrase.size(self) -> Size { @end - @first }
 
 pub type Passage { pub readonly chars: List<Char>, pub readonly words: List<Word> }
+  claim every word in @words { is_written_in(@chars, word) }
+  claim are_in_order(@words)
+
+spec fn is_written_in(chars: [Char], word: Word) -> Bool {
+  word.span.start < word.span.end <= chars.size
+    and word.letters == chars[word.span.start..word.span.end]
+}
+
+spec fn are_in_order(words: [Word]) -> Bool {
+  every j in 0..words.size {
+    every i in 0..j { words[i].span.end < words[j].span.start }
+  }
+}
+
+// What a debater reads aloud from a highlight: each word that it touches, in order.
+pub spec fn Passage.words_under(self, span: Span) -> [List<Char>] {
+  @words.filter(word => word.span.overlaps(span)).map(word => word.letters)
+}
+
+pub spec fn Passage.words_in(self, phrase: Phrase) -> [List<Char>] {
+  @words[phrase.first..phrase.end].map(word => word.letters)
+}
+
+// Says that the span touches each of the phrase's words, and no other.
+pub spec fn Passage.covers_exactly(self, span: Span, phrase: Phrase) -> Bool {
+  phrase.end <= @words.size and every at in 0..@words.size {
+    @words[at].span.overlaps(span) == (phrase.first <= at < phrase.end)
+  }
+}
+
+pub proof fn reads_the_phrase(passage: Passage, span: Span, phrase: Phrase) {
+  require passage.covers_exactly(span, phrase)
+  claim passage.words_under(span) == passage.words_in(phrase)
+
+  before = passage.words[..phrase.first]
+  inside = passage.words[phrase.first..phrase.end]
+  after = passage.words[phrase.end..]
+  prove identical(passage.words, before + inside + after)
+  filter_none(before, word => word.span.overlaps(span))
+  filter_all(inside, word => word.span.overlaps(span))
+  filter_none(after, word => word.span.overlaps(span))
+  filter_join(before, inside, word => word.span.overlaps(span))
+  filter_join(before + inside, after, word => word.span.overlaps(span))
+}
 
 pub fn Passage.new(text: Str) -> Passage {
   chars = text.char_list()
@@ -32,6 +85,12 @@ pub fn Passage.new(text: Str) -> Passage {
 
 // Returns the words that the span covers, even in part, or none if it covers no word.
 pub fn Passage.phrase_at(self, span: Span) -> Phrase? {
+  claim if result is some(phrase) {
+    @covers_exactly(span, phrase)
+  } else {
+    @words_under(span).size == 0
+  }
+
   first = try @words.find_where(word => word.span.overlaps(span))
   last = try @words.find_last_where(word => word.span.overlaps(span))
   Phrase { first, end: last + 1 }
@@ -47,6 +106,10 @@ pub fn Passage.span_of(self, phrase: Phrase) -> Span {
 // Returns each place that has the same words as the other passage's phrase.
 pub fn Passage.find_all(self, other: Passage, phrase: Phrase) -> List<Phrase> {
   require phrase.end <= other.words.size
+  claim every place in result { @has_at(place, other, phrase) }
+  claim every place: Phrase {
+    if @has_at(place, other, phrase) { result.has(place) }
+  }
 
   var places = List<Phrase>()
   for first in 0..=@words.size - phrase.size() {
@@ -57,6 +120,15 @@ pub fn Passage.find_all(self, other: Passage, phrase: Phrase) -> List<Phrase> {
   }
 
   places
+}
+
+pub spec fn Passage.has_at(self, place: Phrase, other: Passage, phrase: Phrase) -> Bool {
+  place.end <= @words.size
+    and phrase.end <= other.words.size
+    and place.end - place.first == phrase.end - phrase.first
+    and every at in 0..phrase.end - phrase.first {
+      @words[place.first + at].letters == other.words[phrase.first + at].letters
+    }
 }
 
 fn are_spelled_alike(these: [Word], those: [Word]) -> Bool {
