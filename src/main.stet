@@ -8,6 +8,10 @@ import ./offline
 import ./report
 import ./upload { Outcome }
 
+// The server is only asked for cards, and to save highlights.
+claim never uses network except [Server.card, Server.save]
+claim never uses Server.save except [upload.upload_all]
+
 // Uploads a debater's offline highlights to the server at EVIDENCE_URL, signed in by
 // EVIDENCE_TOKEN.
 data Options {

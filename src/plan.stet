@@ -17,7 +17,25 @@ pub data SetAside { highlight: Highlight, doubt: Doubt, places: List<Span> }
 // edit to one part can make a tie with a place in another.
 pub data Plan { changes: List<Change>, set_aside: List<SetAside> }
 
+// Says that the plan names each part that was read, at the version that was read.
+pub spec fn Plan.is_based_on(self, current: Quotation) -> Bool {
+  @changes.size == current.parts.size and every index, part in current.parts {
+    @changes[index].card == part.id and @changes[index].version == part.card.version
+  }
+}
+
+spec fn removes_only_own(change: Change, debater: Str, part: Part) -> Bool {
+  every id in change.remove {
+    any saved in part.card.highlights { saved.id == id and saved.debater == debater }
+  }
+}
+
 pub fn Plan.new(debater: Str, marked: MarkedCard, current: Quotation) -> Plan {
+  claim result.is_based_on(current)
+  claim every index, change in result.changes {
+    removes_only_own(change, debater, current.parts[index])
+  }
+
   spans = marked.highlights.map(highlight => highlight.span())
   moves = moving.move_all(Passage(marked.text), spans, current.passage)
 
@@ -34,6 +52,9 @@ pub fn Plan.new(debater: Str, marked: MarkedCard, current: Quotation) -> Plan {
 }
 
 fn change_for(part: Part, debater: Str, moved: Map<Text, Span>, erased: [Text]) -> Change {
+  claim result.card == part.id and result.version == part.card.version
+  claim removes_only_own(result, debater, part)
+
   own = part.card.highlights.filter(saved => saved.debater == debater)
   put = moved.filter_map((id, span) => {
     piece = try part.piece_of(span)

@@ -39,6 +39,11 @@ pub fn Quotation.new(cards: [(Text, Card)]) -> Quotation {
 // Takes a span of the whole quotation, and returns as much of it as is on this card, counted from
 // the card's start.
 pub fn Part.piece_of(self, span: Span) -> Span? {
+  claim every at: Int {
+    (result is some(piece) and piece.has(at))
+      == (@span.has(@span.start + at) and span.has(@span.start + at))
+  }
+
   if not @span.overlaps(span) { return none }
   Span {
     start: max(span.start, @span.start) - @span.start,

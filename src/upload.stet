@@ -48,6 +48,11 @@ fn is_unanswered(outcome: Outcome) -> Bool {
 // deals with a teammate's edit, and with a lost reply too, since a save that did get through leaves
 // nothing to change.
 fn upload_card(server: Server, debater: Str, marked: MarkedCard) -> Outcome {
+  // Only the latest plan is saved, and only in this debater's name.
+  claim before Server.save(_, name, changes) {
+    name == debater and last Plan.new(_, _, _) returned planned and planned.changes == changes
+  }
+
   var saves = 0, is_in_doubt = false
   loop {
     current = quotation.gather(marked.id, id => server.card(id)) catch e {
