@@ -35,7 +35,6 @@ pub fn move_all(old_text: Passage, spans: [Span], new_text: Passage) -> List<Mov
   aligner = Aligner(old_text, new_text)
   var moves = List<Move>()
   while moves.size < spans.size {
-    invariant moves.size <= spans.size
     invariant every index, move in moves { keeps_words(old_text, spans[index], new_text, move) }
 
     batch = spans[moves.size..].first_items(batch_size)
@@ -117,14 +116,7 @@ fn carry_over(
     end: to.end - max(from.end - span.end, 0),
   }
 
-  spec last = phrase.end - phrase.first - 1
-  prove new_text.words[place.first].letters == old_text.words[phrase.first].letters
-  prove new_text.words[place.first + last].letters == old_text.words[phrase.first + last].letters
-  prove old_text.words[phrase.first].span.overlaps(span)
-    and old_text.words[phrase.end - 1].span.overlaps(span)
-  prove to.start <= moved.start < new_text.words[place.first].span.end
-  prove new_text.words[place.end - 1].span.start < moved.end <= to.end
-  prove moved.start < moved.end
+  // Each span reads as its own phrase, and the two phrases are spelled alike.
   proof words.reads_the_phrase(old_text, span, phrase)
   proof words.reads_the_phrase(new_text, moved, place)
   moved

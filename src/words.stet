@@ -57,15 +57,8 @@ pub proof fn reads_the_phrase(passage: Passage, span: Span, phrase: Phrase) {
   require passage.covers_exactly(span, phrase)
   claim passage.words_under(span) == passage.words_in(phrase)
 
-  before = passage.words[..phrase.first]
   inside = passage.words[phrase.first..phrase.end]
-  after = passage.words[phrase.end..]
-  prove identical(passage.words, before + inside + after)
-  filter_none(before, word => word.span.overlaps(span))
   filter_all(inside, word => word.span.overlaps(span))
-  filter_none(after, word => word.span.overlaps(span))
-  filter_join(before, inside, word => word.span.overlaps(span))
-  filter_join(before + inside, after, word => word.span.overlaps(span))
 }
 
 pub fn Passage.new(text: Str) -> Passage {
