@@ -1,3 +1,4 @@
+import ./model
 import ./quotation { Card, SavedHighlight }
 
 // Ana has marked "seas rise".
@@ -62,4 +63,55 @@ test "a highlight that's set aside changes nothing, even if it was saved before"
   plan = Plan("ana", marked_card(), one_card("seas rose", [saved("ana", "h1", 0, 9)]))
   expect plan.changes_nothing()
   expect plan.set_aside.map(each => (each.highlight.id, each.doubt)) == [("h1", Doubt.changed)]
+}
+
+// ## The rules, on what's sent
+
+type Cards = List<model.Tokens> where 1 <= it.size <= 3
+
+fn carry_out(change: Change, card: Card) -> Card {
+  gone = change.remove + change.put.map(put => put.id)
+  kept = card.highlights.filter(each => each.debater != "ana" or not gone.has(each.id))
+  Card {
+    ..card,
+    highlights: kept + change.put.map(put => saved("ana", put.id, put.start, put.end)),
+  }
+}
+
+fn words_between(text: Str, start: Int, end: Int) -> List<Text> {
+  text[start..end].words().map(word => "{word}")
+}
+
+test "each highlight is set aside or sent with its own words, and a second plan is empty" (
+  old_text: model.Tokens,
+  parts: Cards,
+) {
+  var highlights = List<Highlight>()
+  for end in 1..=old_text.size {
+    for first in 0..end {
+      highlights.push(Highlight { id: "h{first}-{end}", start: 2 * first, end: 2 * end - 1 })
+    }
+  }
+
+  marked = MarkedCard { id: "a", text: model.text_of(old_text), highlights }
+  teammates = highlights.map(each => saved("ben", each.id, 0, 1))
+  cards = parts.map(part => Card { version: 1, text: model.text_of(part), highlights: teammates })
+  plan = Plan("ana", marked, Quotation(cards.map(card => ("a", card))))
+  after = List.filled_by(cards.size, at => carry_out(plan.changes[at], cards[at]))
+
+  for highlight in highlights {
+    read_aloud = after.flat_map(card => {
+      card.highlights
+        .filter(each => each.debater == "ana" and each.id == highlight.id)
+        .flat_map(each => words_between(card.text, each.start, each.end))
+    })
+
+    if plan.set_aside.any(each => each.highlight == highlight) {
+      expect read_aloud.is_empty()
+    } else {
+      expect read_aloud == words_between(marked.text, highlight.start, highlight.end)
+    }
+  }
+
+  expect Plan("ana", marked, Quotation(after.map(card => ("a", card)))).changes_nothing()
 }
