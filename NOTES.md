@@ -18,4 +18,24 @@
 5. None of my highlights goes missing silently. Each is saved, or I'm told that it needs review, or
    I'm told that its card's upload failed.
 6. Uploading again is harmless. It never doubles a highlight.
-7. A speech's reading time counts each word that I'll read once, and is never too short.
+7. A speech's reading time is long enough for every word that I have highlighted on the server, and
+   says so if it leaves out a highlight that still needs a place.
+
+## Other rules
+- Spaces and punctuation separate words, and a change to them alone doesn't disturb a highlight. But
+  an apostrophe, hyphen, period, comma or colon inside a word is part of it, and so are a number's
+  sign and symbols such as $ and %. In a script without spaces, a whole clause is one word.
+- A highlight on part of a word stays on the same letters, and is read as the whole word.
+- On an edited card, a highlight loses any spaces and punctuation at its two ends.
+- A highlight with no word in it is set aside.
+- The debater's highlights on the server that the file doesn't name are kept, and count toward the
+  reading time. So is the saved copy of one that's now set aside.
+- The file wins over a change that the debater made online to a highlight with the same id.
+- A word under two highlights is counted once. A card that a speech lists twice is counted twice.
+- A speech has no time while one of its cards has failed to upload. A card that the server no longer
+  has takes no time, and a missing part of a split card counts as trimmed.
+- A save is tried up to five times, each from a new reading of the card. It isn't tried again if the
+  server refuses it for good, or asks for a wait of over a minute.
+- Once three cards in a row get no answer, the rest are reported as not tried.
+- The report shows at most five places for a highlight that was set aside.
+- A field that the file's format doesn't have is an error. One in the server's reply is ignored.
