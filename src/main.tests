@@ -548,3 +548,131 @@ test "a half that can't be read doesn't stop the other" {
     expect saved_on("seas") == ["h1 4-18"]
   })
 }
+
+// ## Any splits, and any file
+
+// A card has a word for each entry to mark, and no word is on two cards. So c's text is
+// "ca cb cc cd ce", and entry b's highlight "cb" is on that card's second word.
+type Id = a | b | c | d | e
+type Ids = List<Id> where it.size <= 5
+
+fn text_of(card: Id) -> Text { Id.all.map(entry => highlight_id(card, entry)).join(" ") }
+
+fn highlight_id(card: Id, entry: Id) -> offline.Name { card.name + entry.name }
+
+fn mark_on(card: Id, entry: Id) -> Mark {
+  start = 3 * Int(entry)
+  Mark { id: highlight_id(card, entry), debater: "ana", start, end: start + 2 }
+}
+
+// What an entry does with its highlight on one card's word.
+type Action = keep | mark | erase
+
+// `has_earlier` means that each card begins with a piece of each of the entry's highlights.
+data Habit { actions: [Action; 5], has_earlier: Bool }
+
+// The splits may make a loop, or name a card twice. The file has an entry for each of `listed`.
+data Season { split_into: [Ids; 5], listed: Ids, habits: [Habit; 5] }
+
+// Lists the card and all that it was split into, in reading order, without entering `stops`.
+fn Season.follow(self, card: Id, stops: [Id], edit found: List<Id>) {
+  found.push(card)
+  for next in @split_into[Int(card)] {
+    if not found.has(next) and not stops.has(next) { @follow(next, stops, edit found) }
+  }
+}
+
+fn Season.reach(self, card: Id, stops: [Id] = []) -> List<Id> {
+  var found = List<Id>()
+  @follow(card, stops, edit found)
+  found
+}
+
+// An entry has all that its card was split into, but for each listed card in that, and whatever
+// that one was split into.
+fn Season.parts(self, entry: Id) -> List<Id> {
+  whole = @reach(entry)
+  others = whole.filter(card => card != entry and @listed.has(card))
+  whole.filter(card => not others.any(other => @reach(other, stops: [entry]).has(card)))
+}
+
+// The offline text is the whole quotation, as it was before any split.
+fn Season.file_entry(self, id: Id) -> offline.MarkedCard {
+  actions = @habits[Int(id)].actions
+  whole = @reach(id)
+  ids = whole.filter(card => actions[Int(card)] is :mark).map(card => highlight_id(card, id))
+  var text = whole.map(text_of).join(" ")
+  for word in ids { text = text.replace(word, "[{word}]") }
+
+  erased = Id.all.filter(card => actions[Int(card)] is :erase).map(card => highlight_id(card, id))
+  offline.MarkedCard { ..entry(id.name, text, ids), erased }
+}
+
+fn Season.marks_before(self, card: Id) -> List<Mark> {
+  Id.all.filter(entry => @habits[Int(entry)].has_earlier).flat_map(entry => {
+    Id.all.map(other => Mark { ..mark_on(card, entry), id: highlight_id(other, entry) })
+  })
+}
+
+fn Season.marks_after(self, card: Id) -> List<Mark> {
+  var marks = @marks_before(card)
+  for entry in @listed {
+    parts = @parts(entry)
+    if not parts.has(card) { continue }
+
+    for other in Id.all {
+      action = @habits[Int(entry)].actions[Int(other)]
+      is_moved = action is :mark and parts.has(other)
+      if is_moved or action is :erase {
+        marks.retain(mark => mark.id != highlight_id(other, entry))
+      }
+
+      if is_moved and other == card { marks.push(mark_on(card, entry)) }
+    }
+  }
+
+  marks
+}
+
+fn Season.words_to_read(self, entry: Id) -> Int {
+  @parts(entry).sum(card => Set.of(@marks_after(card).map(mark => mark.start)).size)
+}
+
+fn expect_upload_as_modeled(season: Season) {
+  with_server(() => {
+    for card in Id.all {
+      split_into = season.split_into[Int(card)].map(next => "{next.name}")
+      highlights = season.marks_before(card)
+      Peers.store(card.name, StoredCard { text: text_of(card), highlights, split_into })
+    }
+
+    // There's a speech for each entry, and one that reads them all, as often as they're listed.
+    listed = Set.of(season.listed).keys()
+    speeches = listed.map(id => (id.name, List.filled(1, id))) + [("all", season.listed)]
+    cards = listed.map(id => season.file_entry(id))
+    named = speeches.map(((name, ids)) => offline.Speech { name, cards: ids.map(id => id.name) })
+
+    first = upload_entries(cards, named)
+    for card in Id.all {
+      expect Peers.cards[card.name].highlights.sorted_by(mark => mark.id[..])
+        == season.marks_after(card).sorted_by(mark => mark.id[..])
+    }
+
+    for (name, ids) in speeches {
+      words = ids.sum(id => season.words_to_read(id))
+      expect first.stdout.contains(
+        "  {name}: {words / 60}:{(words % 60).zero_pad(2)} for {words} word"
+      )
+    }
+
+    since = checkpoint()
+    expect upload_entries(cards, named) == first
+    expect since.outgoing_calls("POST").is_empty()
+  })
+}
+
+test "each entry changes and times just its own parts, and a second upload agrees" (
+  season: Season,
+) {
+  expect_upload_as_modeled(season)
+}

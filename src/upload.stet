@@ -26,6 +26,13 @@ const max_unanswered_cards = 3
 
 // Returns an outcome for each of the file's cards.
 pub fn upload_all(server: Server, markup: Markup) -> List<Outcome> {
+  // Uploading one entry never saves anything on another entry's card.
+  claim before Server.save(_, _, changes) {
+    last Plan.new(_, entry, _) returned _ and every change in changes {
+      change.card == entry.id or not markup.cards.any(other => other.id == change.card)
+    }
+  }
+
   var outcomes = List<Outcome>()
   for card in markup.cards {
     is_offline =
