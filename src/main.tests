@@ -540,6 +540,22 @@ test "a listed card stands by itself below a part that isn't listed, and in a lo
   })
 }
 
+test "a part that two entries share is timed with both, in either order and on every upload" {
+  with_halves(() => {
+    Peers.store("famine", StoredCard { text: "Millions will starve." })
+    for card in ["seas", "crops"] { Peers.split(card, ["famine"]) }
+    crops = entry("crops", "Crops will fail within a decade. [Millions will starve].", ["g1"])
+    expect_steady_report(each([seas_entry(), crops], [crops, seas_entry()]), """
+      Saved 2 of 2 highlights.
+
+      Reading time at 60 words a minute
+        1AC: 0:09 for 9 words (offline 0:06)
+        2AC: 0:06 for 6 words (offline 0:03)
+
+      """)
+  })
+}
+
 test "a half that can't be read doesn't stop the other" {
   with_halves(() => {
     set_peer_behavior("evidence", Behavior { path: "/cards/crops", response: :status(403) })
