@@ -565,6 +565,19 @@ test "a half that can't be read doesn't stop the other" {
   })
 }
 
+test "a part isn't changed while a listed card that it may belong to can't be read" {
+  with_halves(() => {
+    Peers.store("famine", StoredCard { text: "Millions will starve." })
+    Peers.split("seas", ["crops", "famine"])
+    Peers.split("crops", ["famine"])
+    Peers.mark("famine", "h1", 0, 20)
+    set_peer_behavior("evidence", Behavior { path: "/cards/crops", response: :status(403) })
+    run = upload_entries([seas_entry(), crops_entry()])
+    expect run.exit_code == 3 and run.stdout.contains("2AC: unknown until seas is uploaded\n")
+    expect saved_on("famine") == ["h1 0-20"]
+  })
+}
+
 // ## Any splits, and any file
 
 // A card has a word for each entry to mark, and no word is on two cards. So c's text is

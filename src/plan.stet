@@ -74,19 +74,19 @@ pub fn Plan.changes_nothing(self) -> Bool {
   @changes.all(change => change.put.is_empty() and change.remove.is_empty())
 }
 
-// Counts the words that the debater will have highlighted once the plan is saved, including those
-// of earlier highlights that it leaves alone.
-pub fn Plan.words_to_read(self, debater: Str, current: Quotation) -> Size {
+// Counts the words that the debater will have highlighted on each part once the plan is saved,
+// including those of earlier highlights that it leaves alone.
+pub fn Plan.words_to_read(self, debater: Str, current: Quotation) -> Map<Text, Size> {
   require @changes.size == current.parts.size
 
-  var total: Size = 0
+  var counts = Map<Text, Size>()
   for index, change in @changes {
     card = current.parts[index].card
     gone = Set.of(change.remove + change.put.map(highlight => highlight.id))
     kept = card.highlights.filter(saved => saved.debater == debater and not gone.has(saved.id))
     spans = kept.map(saved => saved.span()) + change.put.map(highlight => highlight.span())
-    total += Passage(card.text).count_covered(spans)
+    counts[change.card] = Passage(card.text).count_covered(spans)
   }
 
-  total
+  counts
 }

@@ -51,17 +51,45 @@ pub fn Part.piece_of(self, span: Span) -> Span? {
   }
 }
 
-// Reads the card with this id, and all that it was split into. A card that the server doesn't have
-// is left out, as if its words had been trimmed. One that's named twice is read once, so a loop of
-// cards ends.
-pub fn gather<E>(id: Str, read_card: fn(Str) -> Card? fails E) -> Quotation {
-  var waiting: List<Text> = [id], seen = Set<Text>(), cards = List<(Text, Card)>()
+// Reads the card with this id, and all that it was split into. `listed` has the cards with entries
+// in the debater's file. Any other of those stands by itself, so it's left out as if its words had
+// been trimmed, and so is whatever it was split into.
+pub fn gather<E>(id: Str, listed: Set<Text>, read_card: fn(Str) -> Card? fails E) -> Quotation {
+  claim if succeeds {
+    every part in result.parts { part.id == id or not listed.has(part.id) }
+  }
+
+  var cards = follow([id], next => next == id or not listed.has(next), read_card)
+
+  // A part may be named both here and under a listed card, and then it goes with that card.
+  if cards.size > 1 {
+    others = cards.flat_map(((_, card)) => card.split_into.filter(next => listed.has(next)))
+    theirs = Set.of(follow(others, next => next != id, read_card).map(((part, _)) => part))
+    cards.retain(((part, _)) => not theirs.has(part))
+  }
+
+  Quotation(cards)
+}
+
+// Reads these cards and what they were split into, in reading order, going no further at a card
+// that isn't wanted. A card that the server doesn't have is left out, as if its words had been
+// trimmed. One that's named twice is read once, so a loop of cards ends.
+fn follow<E>(
+  ids: [Text],
+  is_wanted: fn(Str) -> Bool,
+  read_card: fn(Str) -> Card? fails E,
+) -> List<(Text, Card)> {
+  claim if succeeds {
+    every found in result { is_wanted(found.0) }
+  }
+
+  var waiting = ids.reversed(), seen = Set<Text>(), cards = List<(Text, Card)>()
   while waiting.pop() is some(next) {
-    if not seen.add(next) { continue }
+    if not is_wanted(next) or not seen.add(next) { continue }
     card = read_card(next) else continue
     waiting.append(card.split_into.reversed())
     cards.push((next, card))
   }
 
-  Quotation(cards)
+  cards
 }

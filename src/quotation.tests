@@ -1,6 +1,6 @@
 // Each card is given as its id, its text and what it was split into.
 fn gather_from(cards: [(Text, Text, List<Text>)]) -> Quotation {
-  gather("a", wanted => {
+  gather("a", Set(), wanted => {
     (_, text, split_into) = try cards.first_where(((id, _, _)) => id == wanted)
     Card { version: 1, text, split_into }
   })

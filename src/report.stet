@@ -11,9 +11,10 @@ import ./words { Passage, Span }
 pub fn write(markup: Markup, outcomes: [Outcome]) -> Text {
   require outcomes.size == markup.cards.size
 
+  words_by_part = latest_counts(outcomes)
   var tallies = Map<Text, Tally>(), attention = List<Text>()
   for index, card in markup.cards {
-    tallies[card.id] = tally(card, outcomes[index])
+    tallies[card.id] = tally(card, outcomes[index], words_by_part)
     attention.append(attention_lines(card, outcomes[index]))
   }
 
@@ -36,12 +37,23 @@ fn section(title: Str, lines: [Text]) -> Text {
 // `words_now` is none if the upload failed, since the card on the server could have anything on it.
 data Tally { words_offline: Size, words_now: Size?, unsaved_highlights: Size }
 
-fn tally(card: MarkedCard, outcome: Outcome) -> Tally {
+// Two entries can share a part, and then only the later count has the highlights of both.
+fn latest_counts(outcomes: [Outcome]) -> Map<Text, Size> {
+  var counts = Map<Text, Size>()
+  for outcome in outcomes {
+    :uploaded(receipt) = outcome else continue
+    for part, words in receipt.words_to_read { counts[part] = words }
+  }
+
+  counts
+}
+
+fn tally(card: MarkedCard, outcome: Outcome, words_by_part: Map<Text, Size>) -> Tally {
   words_offline = Passage(card.text).count_covered(card.highlights.map(each => each.span()))
   match outcome {
     :uploaded(receipt) => Tally {
       words_offline,
-      words_now: receipt.words_to_read,
+      words_now: receipt.current.parts.sum(part => words_by_part[part.id]),
       unsaved_highlights: receipt.set_aside.size,
     }
     :missing => Tally { words_offline, words_now: 0, unsaved_highlights: card.highlights.size }

@@ -12,7 +12,8 @@ pub type Outcome =
   | failed(Failure)
   | not_tried
 
-pub data Receipt { current: Quotation, set_aside: List<SetAside>, words_to_read: Size }
+// `words_to_read` has a count for each part, by its id.
+pub data Receipt { current: Quotation, set_aside: List<SetAside>, words_to_read: Map<Text, Size> }
 
 // `is_in_doubt` means that a save was sent and never confirmed, so it may have been made.
 pub data Failure { error: error.Error, is_in_doubt: Bool }
@@ -33,11 +34,14 @@ pub fn upload_all(server: Server, markup: Markup) -> List<Outcome> {
     }
   }
 
+  listed = Set<Text>.of(markup.cards.map(card => card.id))
   var outcomes = List<Outcome>()
   for card in markup.cards {
     is_offline =
       outcomes.last_items(max_unanswered_cards).count(is_unanswered) == max_unanswered_cards
-    outcomes.push(if is_offline { :not_tried } else { upload_card(server, markup.debater, card) })
+    outcomes.push(
+      if is_offline { :not_tried } else { upload_card(server, markup.debater, card, listed) }
+    )
   }
 
   outcomes
@@ -54,7 +58,7 @@ fn is_unanswered(outcome: Outcome) -> Bool {
 // Each try starts from a new reading of the card, and aligns it with the offline text again. That
 // deals with a teammate's edit, and with a lost reply too, since a save that did get through leaves
 // nothing to change.
-fn upload_card(server: Server, debater: Str, marked: MarkedCard) -> Outcome {
+fn upload_card(server: Server, debater: Str, marked: MarkedCard, listed: Set<Text>) -> Outcome {
   // Only the latest plan is saved, and only in this debater's name.
   claim before Server.save(_, name, changes) {
     name == debater and last Plan.new(_, _, _) returned planned and planned.changes == changes
@@ -62,7 +66,7 @@ fn upload_card(server: Server, debater: Str, marked: MarkedCard) -> Outcome {
 
   var saves = 0, is_in_doubt = false
   loop {
-    current = quotation.gather(marked.id, id => server.card(id)) catch e {
+    current = quotation.gather(marked.id, listed, id => server.card(id)) catch e {
       return :failed(Failure { error: e, is_in_doubt })
     }
 
