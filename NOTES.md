@@ -1,6 +1,11 @@
 # Notes
 
 ## Open questions about the spec
+- **Whose is a part that two entries were both split into, if neither came from the other?** The API
+  allows that, though a plain split can't make it. Here it's part of both, and is timed with both.
+  Leaving it out of each other entry would leave it in none, with its words in no speech's time.
+- **How is a highlight erased from both halves, if the file lists both?** An id can be in a file only
+  once, and `erased` doesn't reach another entry's card. So here it takes two uploads.
 - **Which server?** SPEC.md names no API and no file format, so README.md defines both. The save
   covers all the parts of a split card at once, so that half of a highlight is never saved.
 - **Is "The" the same word as "the"?** Here it isn't, since "US" isn't "us". A teammate who
@@ -18,8 +23,12 @@
 5. None of my highlights goes missing silently. Each is saved, or I'm told that it needs review, or
    I'm told that its card's upload failed.
 6. Uploading again is harmless. It never doubles a highlight.
-7. A speech's reading time is long enough for every word that I have highlighted on the server, and
-   says so if it leaves out a highlight that still needs a place.
+7. A speech's reading time counts every word that I have highlighted on its cards on the server, once
+   for each time that it lists the card, and says so if it leaves out a highlight that still needs a
+   place.
+8. With no edits or failures in between, each speech's time is the same on every upload of a file,
+   whatever the order of its cards.
+9. Uploading one entry never changes my highlights on another entry's card.
 
 ## Other rules
 - Spaces and punctuation separate words, and a change to them alone doesn't disturb a highlight. But
@@ -31,9 +40,11 @@
 - The debater's highlights on the server that the file doesn't name are kept, and count toward the
   reading time. So is the saved copy of one that's now set aside.
 - The file wins over a change that the debater made online to a highlight with the same id.
-- A word under two highlights is counted once. A card that a speech lists twice is counted twice.
+- A word under two highlights is counted once.
 - A speech has no time while one of its cards has failed to upload. A card that the server no longer
   has takes no time, and a missing part of a split card counts as trimmed.
+- If a card was split into both a listed card and a part with no entry, its upload fails while the
+  listed card can't be read, since the part may belong to that one.
 - A save is tried up to five times, each from a new reading of the card. It isn't tried again if the
   server refuses it for good, or asks for a wait of over a minute.
 - Once three cards in a row get no answer, the rest are reported as not tried.
