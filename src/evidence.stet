@@ -22,6 +22,15 @@ data SaveRequest is Json { debater: Text, changes: List<Change> }
 // The server makes all of the changes, or else none, if any card's version isn't the one given.
 // This is sent only once, since the way to try again is to read the cards again.
 pub fn Server.save(self, debater: Str, changes: [Change]) {
+  // It sends just these changes, and succeeds only if the server accepted them.
+  claim before web.Client.request(_, _, request) {
+    request.method == "POST"
+      and request.body is :json(body)
+      and json.spells(body, SaveRequest { debater, changes })
+  }
+
+  claim if succeeds { web.Client.request returned _ }
+
   body = json.encode(SaveRequest { debater, changes })
   _ = @api.request("/highlights", web.Request { method: "POST", body: :json(body), effect: :once })
 }

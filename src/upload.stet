@@ -64,6 +64,20 @@ fn upload_card(server: Server, debater: Str, marked: MarkedCard, listed: Set<Tex
     name == debater and last Plan.new(_, _, _) returned planned and planned.changes == changes
   }
 
+  // That plan was made from this entry and the latest reading of its card.
+  claim before Server.save(_, _, _) {
+    last Plan.new(name, entry, current) returned _
+      and name == debater
+      and entry == marked
+      and last quotation.gather(id, others, _) returned reading
+      and id == marked.id
+      and identical(others, listed)
+      and reading == current
+  }
+
+  // Each save has a reading of its own, so a refused one is never just sent again.
+  claim before Server.save(_, _, _) { Server.save.calls.size < quotation.gather.calls.size }
+
   var saves = 0, is_in_doubt = false
   loop {
     current = quotation.gather(marked.id, listed, id => server.card(id)) catch e {
