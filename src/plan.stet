@@ -81,11 +81,11 @@ pub fn Plan.words_to_read(self, debater: Str, current: Quotation) -> Map<Text, S
 
   var counts = Map<Text, Size>()
   for index, change in @changes {
-    card = current.parts[index].card
+    part = current.parts[index]
     gone = Set.of(change.remove + change.put.map(highlight => highlight.id))
-    kept = card.highlights.filter(saved => saved.debater == debater and not gone.has(saved.id))
+    kept = part.card.highlights.filter(saved => saved.debater == debater and not gone.has(saved.id))
     spans = kept.map(saved => saved.span()) + change.put.map(highlight => highlight.span())
-    counts[change.card] = Passage(card.text).count_covered(spans)
+    counts[change.card] = part.passage.count_covered(spans)
   }
 
   counts

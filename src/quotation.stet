@@ -19,21 +19,75 @@ pub data Card {
 pub Card is Json
 
 // `span` is where the card's text is in the whole quotation.
-pub data Part { id: Text, card: Card, span: Span }
+pub type Part {
+  pub readonly id: Text,
+  pub readonly card: Card,
+  pub readonly passage: Passage,
+  pub readonly span: Span,
+}
+  claim @passage == Passage(@card.text)
+  claim @span.end == @span.start + @passage.chars.size
 
 pub type Quotation { pub readonly parts: List<Part>, pub readonly passage: Passage }
+  // Whatever a span covers in the whole quotation, its pieces cover on the cards, in that order.
+  claim every span: Span { @passage.words_under(span) == words_on_cards(@parts, span) }
+
+// What a debater reads aloud, card by card, if each has its piece of this span highlighted.
+pub spec fn words_on_cards(parts: [Part], span: Span) -> [List<Char>] {
+  parts.flat_map(part => part.words_under(span))
+}
+
+spec fn Part.words_under(self, span: Span) -> [List<Char>] {
+  if @piece_of(span) is some(piece) { @passage.words_under(piece) } else { [] }
+}
 
 // Joins the cards, so that a split is no edit at all to the alignment. A line break between two
 // cards keeps their words apart.
 pub fn Quotation.new(cards: [(Text, Card)]) -> Quotation {
-  var parts = List<Part>(), start: Size = 0
-  for (id, card) in cards {
-    end = start + card.text.char_count()
-    parts.push(Part { id, card, span: Span { start, end } })
-    start = end + 1
+  claim result.parts.size == cards.size
+  claim every index, part in result.parts {
+    part.id == cards[index].0 and part.card == cards[index].1
   }
 
-  Quotation { parts, passage: Passage(parts.map(part => part.card.text).join("\n")) }
+  var parts = List<Part>(), whole = Passage("")
+  for (id, card) in cards {
+    invariant every span: Span { whole.words_under(span) == words_on_cards(parts, span) }
+
+    passage = Passage(card.text)
+    spec before = whole
+    if parts.is_empty() { whole = passage } else { whole.add_line(passage) }
+    span = Span { start: whole.chars.size - passage.chars.size, end: whole.chars.size }
+    part = Part { id, card, passage, span }
+    prove every any_span: Span {
+      whole.words_under(any_span) == before.words_under(any_span) + part.words_under(any_span)
+    } by {
+      reads_on(before, part, whole, any_span)
+    }
+
+    parts.push(part)
+  }
+
+  Quotation { parts, passage: whole }
+}
+
+// Once a part is added to a passage, a span reads as it did before, and then on that part.
+proof fn reads_on(before: Passage, part: Part, whole: Passage, span: Span) {
+  require whole.words.size == before.words.size + part.passage.words.size
+    and before.words.is_prefix_of(whole.words)
+  require every at, word in part.passage.words {
+    added = whole.words[before.words.size + at]
+    added.letters == word.letters and added.span.is_shifted(word.span, part.span.start)
+  }
+
+  claim whole.words_under(span) == before.words_under(span) + part.words_under(span)
+
+  added = whole.words[before.words.size..]
+  prove whole.words == before.words + added
+  if part.piece_of(span) is some(piece) {
+    words.read_alike(added, span, part.passage.words, piece)
+  } else {
+    filter_none(added, word => word.span.overlaps(span))
+  }
 }
 
 // Takes a span of the whole quotation, and returns as much of it as is on this card, counted from

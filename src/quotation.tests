@@ -35,4 +35,5 @@ test "each part's span holds its card's text, and the parts have the quotation's
 
   expect whole.passage.words.map(word => word.letters)
     == texts.flat_map(text => Passage(text).words.map(word => word.letters))
+  expect whole.passage == Passage(texts.join("\n"))
 }

@@ -6,6 +6,11 @@ pub data Span { start: Size, end: Size }
 
 pub spec fn Span.has(self, at: Int) -> Bool { @start <= at < @end }
 
+// Says that this is the other span, moved along by `distance` characters.
+pub spec fn Span.is_shifted(self, other: Span, distance: Int) -> Bool {
+  @start == other.start + distance and @end == other.end + distance
+}
+
 pub fn Span.overlaps(self, other: Span) -> Bool {
   claim result == any at: Int { @has(at) and other.has(at) }
 
@@ -61,10 +66,40 @@ pub proof fn reads_the_phrase(passage: Passage, span: Span, phrase: Phrase) {
   filter_all(inside, word => word.span.overlaps(span))
 }
 
+// Two spans read alike if they touch the same positions in two lists that are spelled alike.
+pub proof fn read_alike(these: [Word], span: Span, those: [Word], other: Span) {
+  require these.size == those.size
+  require every at in 0..these.size {
+    these[at].letters == those[at].letters
+      and these[at].span.overlaps(span) == those[at].span.overlaps(other)
+  }
+
+  claim these.filter(word => word.span.overlaps(span)).map(word => word.letters)
+    == those.filter(word => word.span.overlaps(other)).map(word => word.letters)
+
+  if these.size > 0 {
+    read_alike(these[..these.size - 1], span, those[..those.size - 1], other)
+  }
+}
+
 pub fn Passage.new(text: Str) -> Passage {
+  claim result.chars == text.char_list()
+
+  // There's a gap between any two words, so each is a whole run of the characters that make words.
+  claim every at in 0..result.chars.size {
+    is_in_word(result.chars, at) == any word in result.words { word.span.has(at) }
+  }
+
   chars = text.char_list()
   var words = List<Word>(), start: Size = 0
   for at in 0..=chars.size {
+    invariant start <= at
+    invariant every done in 0..min(start, chars.size) {
+      is_in_word(chars, done) == any word in words { word.span.has(done) }
+    }
+
+    invariant every inside in start..at { is_in_word(chars, inside) }
+
     if at < chars.size and is_in_word(chars, at) { continue }
     if start < at {
       words.push(Word { span: Span { start, end: at }, letters: copy chars[start..at] })
@@ -74,6 +109,25 @@ pub fn Passage.new(text: Str) -> Passage {
   }
 
   Passage { chars, words }
+}
+
+// Adds a line break, and then the other passage with the words that it has by itself.
+pub fn Passage.add_line(edit self, line: Passage) {
+  claim @chars == old @chars + ['\n'] + line.chars
+  claim @words.size == old @words.size + line.words.size and (old @words).is_prefix_of(@words)
+  claim every at, word in line.words {
+    added = @words[old @words.size + at]
+    added.letters == word.letters and added.span.is_shifted(word.span, old @chars.size + 1)
+  }
+
+  start = @chars.size + 1
+  added = line.words.map(word => {
+    Word { ..word, span: Span { start: start + word.span.start, end: start + word.span.end } }
+  })
+
+  @chars.push('\n')
+  @chars.extend(line.chars)
+  @words.append(added)
 }
 
 // Returns the words that the span covers, even in part, or none if it covers no word.
