@@ -13,6 +13,10 @@ pub table Doubt | explanation: Str {
 // A highlight that's set aside comes with the places that a person might choose from.
 pub type Move = moved(Span) | set_aside(Doubt, places: List<Span>)
 
+pub spec fn Move.destination(self) -> Span? {
+  if self is :moved(to) { to } else { none }
+}
+
 // Scoring keeps a few numbers for each highlight and new word, so this bounds its memory.
 const batch_size = 256
 

@@ -19,6 +19,14 @@ pub data MarkedCard {
   erased: List<Name> = [],
 }
 
+// Says that no id is on two highlights, or is both marked and erased.
+pub spec fn MarkedCard.has_distinct_ids(self) -> Bool {
+  every index, highlight in @highlights {
+    not @erased.has(highlight.id)
+      and every earlier in 0..index { @highlights[earlier].id != highlight.id }
+  }
+}
+
 pub data Speech { name: Name, cards: List<Name> }
 
 pub data Markup {
@@ -26,6 +34,13 @@ pub data Markup {
   words_per_minute: Pace,
   cards: List<MarkedCard>,
   speeches: List<Speech> = [],
+}
+
+// What the proofs about an upload and its report rely on.
+pub spec fn Markup.has_distinct_ids(self) -> Bool {
+  every index, card in @cards {
+    card.has_distinct_ids() and every earlier in 0..index { @cards[earlier].id != card.id }
+  }
 }
 
 pub Highlight is Json
@@ -50,15 +65,32 @@ pub Mistake is Shown {
 
 // An unknown field is refused, or a misspelled "highlights" would upload nothing and succeed.
 pub fn parse(contents: [u8]) -> Markup {
+  claim if succeeds { result.has_distinct_ids() }
+
   markup = json.decode_strict<Markup>(contents)
 
   var card_ids = Set<Text>(), highlight_ids = Set<Text>()
-  for card in markup.cards {
+  for done, card in markup.cards {
+    invariant every index in 0..done {
+      card_ids.has(markup.cards[index].id)
+        and markup.cards[index].has_distinct_ids()
+        and every earlier in 0..index { markup.cards[earlier].id != markup.cards[index].id }
+    }
+
     if not card_ids.add(card.id) { fail Mistake.repeated_card(card.id) }
 
-    for id in card.highlights.map(highlight => highlight.id) + card.erased {
+    ids = card.highlights.map(highlight => highlight.id) + card.erased
+    for at, id in ids {
+      invariant every index in 0..at {
+        highlight_ids.has(ids[index]) and every earlier in 0..index { ids[earlier] != ids[index] }
+      }
+
       if not highlight_ids.add(id) { fail Mistake.repeated_highlight(id) }
     }
+
+    prove every index, highlight in card.highlights { ids[index] == highlight.id }
+    prove every index, id in card.erased { ids[card.highlights.size + index] == id }
+    prove card.has_distinct_ids()
 
     size = card.text.char_count()
     for highlight in card.highlights {

@@ -2,7 +2,7 @@
 import json { Json }
 import ./moving { Doubt, Move }
 import ./offline { Highlight, MarkedCard }
-import ./quotation { Part, Quotation }
+import ./quotation { Card, Part, Quotation, SavedHighlight }
 import ./words { Passage, Span }
 
 // A change to one debater's highlights on one card. `put` replaces any that has the same id.
@@ -14,8 +14,9 @@ pub Change is Json
 pub data SetAside { highlight: Highlight, doubt: Doubt, places: List<Span> }
 
 // There's a change for every part, even if it's empty, so that every part's version is checked. An
-// edit to one part can make a tie with a place in another.
-pub data Plan { changes: List<Change>, set_aside: List<SetAside> }
+// edit to one part can make a tie with a place in another. `moved` has a span of the whole
+// quotation for each highlight that isn't set aside, by its id.
+pub data Plan { changes: List<Change>, moved: Map<Text, Span>, set_aside: List<SetAside> }
 
 // Says that the plan names each part that was read, at the version that was read.
 pub spec fn Plan.is_based_on(self, current: Quotation) -> Bool {
@@ -24,23 +25,128 @@ pub spec fn Plan.is_based_on(self, current: Quotation) -> Bool {
   }
 }
 
-spec fn removes_only_own(change: Change, debater: Str, part: Part) -> Bool {
-  every id in change.remove {
-    any saved in part.card.highlights { saved.id == id and saved.debater == debater }
+spec fn Change.names(self, id: Str) -> Bool {
+  @remove.has(id) or any highlight in @put { highlight.id == id }
+}
+
+// Says that the debater has this highlight on the card once the server has made the change, as
+// README.md describes that.
+spec fn Change.leaves(self, card: Card, debater: Str, id: Str, span: Span) -> Bool {
+  (any highlight in @put { highlight.id == id and highlight.span() == span })
+    or (not @names(id) and card.has_highlight(debater, id, span))
+}
+
+// Says that after the save, each card has its piece of the highlight and nothing else by that id,
+// and that the pieces read as the very words that were marked.
+pub spec fn Plan.saves(
+  self,
+  debater: Str,
+  old_text: Passage,
+  highlight: Highlight,
+  current: Quotation,
+) -> Bool {
+  @is_based_on(current)
+    and @moved.get(highlight.id) is some(to)
+    and quotation.words_on_cards(current.parts, to) == old_text.words_under(highlight.span())
+    and every index, part in current.parts {
+      every span: Span {
+        @changes[index].leaves(part.card, debater, highlight.id, span)
+          == (part.piece_of(to) == span)
+      }
+    }
+}
+
+pub spec fn Plan.sets_aside(self, highlight: Highlight) -> Bool {
+  any review in @set_aside { review.highlight == highlight }
+}
+
+// Says that the change removes the debater's highlights that were erased or moved off this part,
+// and no others.
+spec fn Change.removes_just(
+  self,
+  part: Part,
+  debater: Str,
+  moved: Map<Text, Span>,
+  erased: [Text],
+) -> Bool {
+  every id: Text {
+    is_own = any saved in part.card.highlights { saved.id == id and saved.debater == debater }
+    has_left = moved.get(id) is some(to) and part.piece_of(to) is none
+    @remove.has(id) == (is_own and (erased.has(id) or has_left))
+  }
+}
+
+// Says that the change puts only this part's pieces of the moved highlights, and none twice.
+spec fn Change.puts_only(self, part: Part, moved: Map<Text, Span>) -> Bool {
+  every index, highlight in @put {
+    moved.get(highlight.id) is some(to)
+      and part.piece_of(to) == highlight.span()
+      and every earlier in 0..index { @put[earlier].id != highlight.id }
   }
 }
 
 pub fn Plan.new(debater: Str, marked: MarkedCard, current: Quotation) -> Plan {
+  proved require marked.has_distinct_ids()
   claim result.is_based_on(current)
-  claim every index, change in result.changes {
-    removes_only_own(change, debater, current.parts[index])
+
+  // Each highlight is either saved on its own words or set aside, and not both.
+  claim every highlight in marked.highlights {
+    result.saves(debater, Passage(marked.text), highlight, current) != result.sets_aside(highlight)
   }
 
-  spans = marked.highlights.map(highlight => highlight.span())
-  moves = moving.move_all(Passage(marked.text), spans, current.passage)
+  // The highlights that move are the ones that `move_all` moves, and go where it says.
+  claim every index, move in moves_for(marked, current.passage) {
+    result.moved.get(marked.highlights[index].id) == move.destination()
+  }
+
+  claim every id, _ in result.moved {
+    any highlight in marked.highlights { highlight.id == id }
+  }
+
+  claim result.set_aside.size + result.moved.size == marked.highlights.size
+
+  claim every index, change in result.changes {
+    change.puts_only(current.parts[index], result.moved)
+      and change.removes_just(current.parts[index], debater, result.moved, marked.erased)
+  }
+
+  // Whatever the debater saved earlier is left alone if the file doesn't name it, or it's set
+  // aside.
+  claim every change in result.changes {
+    every id: Text {
+      if change.names(id) {
+        marked.erased.has(id) or any highlight in marked.highlights {
+          highlight.id == id and not result.sets_aside(highlight)
+        }
+      }
+    }
+  }
+
+  moves = moves_for(marked, current.passage)
 
   var moved = Map<Text, Span>(), set_aside = List<SetAside>()
   for index, highlight in marked.highlights {
+    invariant every done in 0..index {
+      moved.get(marked.highlights[done].id) == moves[done].destination()
+    }
+
+    invariant every id, _ in moved {
+      any done in 0..index { marked.highlights[done].id == id }
+    }
+
+    invariant every done in 0..index {
+      moves[done] is :moved(_)
+        or any review in set_aside { review.highlight == marked.highlights[done] }
+    }
+
+    invariant every review in set_aside {
+      any done in 0..index {
+        review.highlight == marked.highlights[done] and moves[done] is not :moved(_)
+      }
+    }
+
+    invariant set_aside.size + moved.size == index
+
     match moves[index] {
       :moved(span) => moved[highlight.id] = span
       :set_aside(doubt, places) => set_aside.push(SetAside { highlight, doubt, places })
@@ -48,17 +154,27 @@ pub fn Plan.new(debater: Str, marked: MarkedCard, current: Quotation) -> Plan {
   }
 
   changes = current.parts.map(part => change_for(part, debater, moved, marked.erased))
-  Plan { changes, set_aside }
+  Plan { changes, moved, set_aside }
+}
+
+fn moves_for(marked: MarkedCard, current: Passage) -> List<Move> {
+  spans = marked.highlights.map(highlight => highlight.span())
+  moving.move_all(Passage(marked.text), spans, current)
 }
 
 fn change_for(part: Part, debater: Str, moved: Map<Text, Span>, erased: [Text]) -> Change {
   claim result.card == part.id and result.version == part.card.version
-  claim removes_only_own(result, debater, part)
+  claim result.puts_only(part, moved) and result.removes_just(part, debater, moved, erased)
+  claim every id, to in moved {
+    erased.has(id) or every span: Span {
+      result.leaves(part.card, debater, id, span) == (part.piece_of(to) == span)
+    }
+  }
 
   own = part.card.highlights.filter(saved => saved.debater == debater)
   put = moved.filter_map((id, span) => {
     piece = try part.piece_of(span)
-    if own.any(saved => saved.id == id and saved.span() == piece) { return none }
+    if is_saved(own, id, piece) { return none }
     Highlight { id, start: piece.start, end: piece.end }
   })
 
@@ -68,6 +184,11 @@ fn change_for(part: Part, debater: Str, moved: Map<Text, Span>, erased: [Text]) 
   })
 
   Change { card: part.id, version: part.card.version, put, remove }
+}
+
+// A second copy in another place would cover words that the debater didn't mark.
+fn is_saved(own: [SavedHighlight], id: Str, piece: Span) -> Bool {
+  own.any(saved => saved.id == id) and own.all(saved => saved.id != id or saved.span() == piece)
 }
 
 pub fn Plan.changes_nothing(self) -> Bool {

@@ -1,5 +1,4 @@
 import ./model
-import ./quotation { Card, SavedHighlight }
 
 // Ana has marked "seas rise".
 fn marked_card(erased: List<offline.Name> = []) -> MarkedCard {
@@ -44,6 +43,13 @@ test "a highlight across a split goes on both cards, and comes off one that lost
 test "a highlight that's already saved isn't sent again" {
   expect Plan("ana", marked_card(), one_card("seas rise", [saved("ana", "h1", 0, 9)]))
     .changes_nothing()
+}
+
+test "a highlight is sent again if the server has a second copy of it on other words" {
+  current = one_card("seas rise fast", [saved("ana", "h1", 0, 9), saved("ana", "h1", 10, 14)])
+  plan = Plan("ana", marked_card(), current)
+  expect plan.changes[0].put == [Highlight { id: "h1", start: 0, end: 9 }]
+  expect plan.words_to_read("ana", current).values() == [2]
 }
 
 test "a teammate's highlight isn't mistaken for the debater's, even with the same id" {

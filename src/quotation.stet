@@ -18,6 +18,12 @@ pub data Card {
 
 pub Card is Json
 
+pub spec fn Card.has_highlight(self, debater: Str, id: Str, span: Span) -> Bool {
+  any saved in @highlights {
+    saved.debater == debater and saved.id == id and saved.span() == span
+  }
+}
+
 // `span` is where the card's text is in the whole quotation.
 pub type Part {
   pub readonly id: Text,

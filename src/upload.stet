@@ -27,6 +27,8 @@ const max_unanswered_cards = 3
 
 // Returns an outcome for each of the file's cards.
 pub fn upload_all(server: Server, markup: Markup) -> List<Outcome> {
+  proved require markup.has_distinct_ids()
+
   // Uploading one entry never saves anything on another entry's card.
   claim before Server.save(_, _, changes) {
     last Plan.new(_, entry, _) returned _ and every change in changes {
@@ -59,6 +61,8 @@ fn is_unanswered(outcome: Outcome) -> Bool {
 // deals with a teammate's edit, and with a lost reply too, since a save that did get through leaves
 // nothing to change.
 fn upload_card(server: Server, debater: Str, marked: MarkedCard, listed: Set<Text>) -> Outcome {
+  proved require marked.has_distinct_ids()
+
   // Only the latest plan is saved, and only in this debater's name.
   claim before Server.save(_, name, changes) {
     name == debater and last Plan.new(_, _, _) returned planned and planned.changes == changes
