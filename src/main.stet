@@ -4,9 +4,10 @@
 import cli
 import io
 import ./evidence { Server }
-import ./offline
+import ./offline { Markup }
 import ./report
 import ./upload { Outcome }
+import ./words { Passage }
 
 // The server is only asked for cards, and to save highlights.
 claim never uses network except [Server.card, Server.save]
@@ -27,13 +28,40 @@ const upload_incomplete: u8 = 3
 
 fn exit_code(outcome: Outcome) -> u8 {
   match outcome {
-    :uploaded(receipt) => if receipt.set_aside.is_empty() { all_saved } else { needs_attention }
+    :uploaded(receipt) => if receipt.plan.set_aside.is_empty() {
+      all_saved
+    } else {
+      needs_attention
+    }
     :missing => needs_attention
     :failed(_) | :not_tried => upload_incomplete
   }
 }
 
+// Says that each of the file's highlights is on the server, on the words that were marked.
+spec fn are_all_saved(markup: Markup, outcomes: [Outcome]) -> Bool {
+  outcomes.size == markup.cards.size and every index, card in markup.cards {
+    outcomes[index] is :uploaded(receipt)
+      and receipt.is_true_of(markup.debater, card)
+      and every highlight in card.highlights {
+        receipt.plan.saves(markup.debater, Passage(card.text), highlight, receipt.current)
+      }
+  }
+}
+
 fn main() -> u8 {
+  // Apart from --help, the command only exits with 0 if every highlight is saved.
+  claim if result == 0 {
+    cli.read failed _ or any offline.parse(_) returned markup {
+      any upload.upload_all(_, _) returned outcomes { are_all_saved(markup, outcomes) }
+    }
+  }
+
+  // A failed upload exits with 3, whatever else needs attention, and 2 means that nothing was sent.
+  claim every upload.upload_all(_, _) returned outcomes {
+    result != 2 and every outcome in outcomes { outcome is :uploaded(_) | :missing or result == 3 }
+  }
+
   options = cli.read<Options>("upload-highlights") catch e { return cli.report(e) }
   markup = offline.parse(io.read(options.file.path())) catch e {
     return io.report(could_not_start, "can't read the highlights: {e}")

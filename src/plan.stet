@@ -60,6 +60,13 @@ pub spec fn Plan.sets_aside(self, highlight: Highlight) -> Bool {
   any review in @set_aside { review.highlight == highlight }
 }
 
+// Says that each of the entry's highlights is either saved or set aside, and not both.
+pub spec fn Plan.accounts_for(self, debater: Str, marked: MarkedCard, current: Quotation) -> Bool {
+  every highlight in marked.highlights {
+    @saves(debater, Passage(marked.text), highlight, current) != @sets_aside(highlight)
+  }
+}
+
 // Says that the change removes the debater's highlights that were erased or moved off this part,
 // and no others.
 spec fn Change.removes_just(
@@ -88,11 +95,7 @@ spec fn Change.puts_only(self, part: Part, moved: Map<Text, Span>) -> Bool {
 pub fn Plan.new(debater: Str, marked: MarkedCard, current: Quotation) -> Plan {
   proved require marked.has_distinct_ids()
   claim result.is_based_on(current)
-
-  // Each highlight is either saved on its own words or set aside, and not both.
-  claim every highlight in marked.highlights {
-    result.saves(debater, Passage(marked.text), highlight, current) != result.sets_aside(highlight)
-  }
+  claim result.accounts_for(debater, marked, current)
 
   // The highlights that move are the ones that `move_all` moves, and go where it says.
   claim every index, move in moves_for(marked, current.passage) {

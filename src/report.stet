@@ -54,7 +54,7 @@ fn tally(card: MarkedCard, outcome: Outcome, words_by_part: Map<Text, Size>) -> 
     :uploaded(receipt) => Tally {
       words_offline,
       words_now: receipt.current.parts.sum(part => words_by_part[part.id]),
-      unsaved_highlights: receipt.set_aside.size,
+      unsaved_highlights: receipt.plan.set_aside.size,
     }
     :missing => Tally { words_offline, words_now: 0, unsaved_highlights: card.highlights.size }
     :failed(_) | :not_tried => Tally {
@@ -95,7 +95,7 @@ fn attention_lines(card: MarkedCard, outcome: Outcome) -> List<Text> {
   match outcome {
     :uploaded(receipt) => {
       chars = card.text.char_list()
-      receipt.set_aside.flat_map(each => review_lines(card.id, chars, each, receipt.current))
+      receipt.plan.set_aside.flat_map(each => review_lines(card.id, chars, each, receipt.current))
     }
     :missing => ["{card.id}: not uploaded, as the server has no such card"]
     :failed(failure) => ["{card.id}: {describe(failure)}"]

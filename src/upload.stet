@@ -3,7 +3,7 @@ import error
 import tasks
 import ./evidence { Server }
 import ./offline { MarkedCard, Markup }
-import ./plan { Plan, SetAside }
+import ./plan { Plan }
 import ./quotation { Quotation }
 
 pub type Outcome =
@@ -13,7 +13,18 @@ pub type Outcome =
   | not_tried
 
 // `words_to_read` has a count for each part, by its id.
-pub data Receipt { current: Quotation, set_aside: List<SetAside>, words_to_read: Map<Text, Size> }
+pub data Receipt { current: Quotation, plan: Plan, words_to_read: Map<Text, Size> }
+
+// Says that the receipt is for a reading of this entry's card, that its plan saves or sets aside
+// each highlight, and that the server accepted the plan or already had all of it.
+pub spec fn Receipt.is_true_of(self, debater: Str, marked: MarkedCard) -> Bool {
+  (any quotation.gather(id, _, _) returned reading { id == marked.id and reading == @current })
+    and @plan.accounts_for(debater, marked, @current)
+    and (@plan.changes_nothing()
+      or any Server.save(_, name, changes) returned _ {
+        name == debater and changes == @plan.changes
+      })
+}
 
 // `is_in_doubt` means that a save was sent and never confirmed, so it may have been made.
 pub data Failure { error: error.Error, is_in_doubt: Bool }
@@ -29,6 +40,11 @@ const max_unanswered_cards = 3
 pub fn upload_all(server: Server, markup: Markup) -> List<Outcome> {
   proved require markup.has_distinct_ids()
 
+  claim result.size == markup.cards.size
+  claim every index, outcome in result {
+    if outcome is :uploaded(receipt) { receipt.is_true_of(markup.debater, markup.cards[index]) }
+  }
+
   // Uploading one entry never saves anything on another entry's card.
   claim before Server.save(_, _, changes) {
     last Plan.new(_, entry, _) returned _ and every change in changes {
@@ -38,7 +54,12 @@ pub fn upload_all(server: Server, markup: Markup) -> List<Outcome> {
 
   listed = Set<Text>.of(markup.cards.map(card => card.id))
   var outcomes = List<Outcome>()
-  for card in markup.cards {
+  for done, card in markup.cards {
+    invariant outcomes.size == done
+    invariant every index, outcome in outcomes {
+      if outcome is :uploaded(receipt) { receipt.is_true_of(markup.debater, markup.cards[index]) }
+    }
+
     is_offline =
       outcomes.last_items(max_unanswered_cards).count(is_unanswered) == max_unanswered_cards
     outcomes.push(
@@ -62,6 +83,13 @@ fn is_unanswered(outcome: Outcome) -> Bool {
 // nothing to change.
 fn upload_card(server: Server, debater: Str, marked: MarkedCard, listed: Set<Text>) -> Outcome {
   proved require marked.has_distinct_ids()
+
+  claim if result is :uploaded(receipt) { receipt.is_true_of(debater, marked) }
+
+  // The debater is only told that nothing was uploaded if no save can have got through.
+  claim if result is :failed(failure) and not failure.is_in_doubt {
+    Server.save never returned _ and every Server.save(_, _, _) failed e { e.had_no_effect() }
+  }
 
   // Only the latest plan is saved, and only in this debater's name.
   claim before Server.save(_, name, changes) {
@@ -105,6 +133,6 @@ fn upload_card(server: Server, debater: Str, marked: MarkedCard, listed: Set<Tex
     }
 
     words_to_read = plan.words_to_read(debater, current)
-    return :uploaded(Receipt { current, set_aside: plan.set_aside, words_to_read })
+    return :uploaded(Receipt { current, plan, words_to_read })
   }
 }
