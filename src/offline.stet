@@ -19,6 +19,10 @@ pub data MarkedCard {
   erased: List<Name> = [],
 }
 
+pub spec fn MarkedCard.names(self, id: Str) -> Bool {
+  @erased.any(erased => erased == id) or @highlights.any(highlight => highlight.id == id)
+}
+
 // Says that no id is on two highlights, or is both marked and erased.
 pub spec fn MarkedCard.has_distinct_ids(self) -> Bool {
   every index, highlight in @highlights {

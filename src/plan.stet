@@ -36,8 +36,17 @@ spec fn Change.leaves(self, card: Card, debater: Str, id: Str, span: Span) -> Bo
     or (not @names(id) and card.has_highlight(debater, id, span))
 }
 
-// Says that after the save, each card has its piece of the highlight and nothing else by that id,
-// and that the pieces read as the very words that were marked.
+// Says that after the save, each card has its piece of the span under this id, and nothing else.
+spec fn Plan.leaves_pieces(self, debater: Str, id: Str, to: Span, current: Quotation) -> Bool {
+  @is_based_on(current) and every index, part in current.parts {
+    every span: Span {
+      @changes[index].leaves(part.card, debater, id, span) == (part.piece_of(to) == span)
+    }
+  }
+}
+
+// Says that what the save leaves of the highlight reads, card by card, as the words that were
+// marked.
 pub spec fn Plan.saves(
   self,
   debater: Str,
@@ -45,15 +54,9 @@ pub spec fn Plan.saves(
   highlight: Highlight,
   current: Quotation,
 ) -> Bool {
-  @is_based_on(current)
-    and @moved.get(highlight.id) is some(to)
+  @moved.get(highlight.id) is some(to)
+    and @leaves_pieces(debater, highlight.id, to, current)
     and quotation.words_on_cards(current.parts, to) == old_text.words_under(highlight.span())
-    and every index, part in current.parts {
-      every span: Span {
-        @changes[index].leaves(part.card, debater, highlight.id, span)
-          == (part.piece_of(to) == span)
-      }
-    }
 }
 
 pub spec fn Plan.sets_aside(self, highlight: Highlight) -> Bool {
@@ -83,11 +86,13 @@ spec fn Change.removes_just(
   }
 }
 
-// Says that the change puts only this part's pieces of the moved highlights, and none twice.
-spec fn Change.puts_only(self, part: Part, moved: Map<Text, Span>) -> Bool {
+// Says that the change puts only those pieces of the moved highlights that this part lacks, and
+// none twice.
+spec fn Change.puts_only(self, part: Part, debater: Str, moved: Map<Text, Span>) -> Bool {
   every index, highlight in @put {
     moved.get(highlight.id) is some(to)
       and part.piece_of(to) == highlight.span()
+      and not part.card.has_just(debater, highlight.id, highlight.span())
       and every earlier in 0..index { @put[earlier].id != highlight.id }
   }
 }
@@ -98,18 +103,20 @@ pub fn Plan.new(debater: Str, marked: MarkedCard, current: Quotation) -> Plan {
   claim result.accounts_for(debater, marked, current)
 
   // The highlights that move are the ones that `move_all` moves, and go where it says.
+  claim moves_for(marked, current.passage).size == marked.highlights.size
   claim every index, move in moves_for(marked, current.passage) {
     result.moved.get(marked.highlights[index].id) == move.destination()
   }
 
-  claim every id, _ in result.moved {
-    any highlight in marked.highlights { highlight.id == id }
+  claim every id, to in result.moved {
+    result.leaves_pieces(debater, id, to, current)
+      and any highlight in marked.highlights { highlight.id == id }
   }
 
   claim result.set_aside.size + result.moved.size == marked.highlights.size
 
   claim every index, change in result.changes {
-    change.puts_only(current.parts[index], result.moved)
+    change.puts_only(current.parts[index], debater, result.moved)
       and change.removes_just(current.parts[index], debater, result.moved, marked.erased)
   }
 
@@ -167,7 +174,7 @@ fn moves_for(marked: MarkedCard, current: Passage) -> List<Move> {
 
 fn change_for(part: Part, debater: Str, moved: Map<Text, Span>, erased: [Text]) -> Change {
   claim result.card == part.id and result.version == part.card.version
-  claim result.puts_only(part, moved) and result.removes_just(part, debater, moved, erased)
+  claim result.puts_only(part, debater, moved) and result.removes_just(part, debater, moved, erased)
   claim every id, to in moved {
     erased.has(id) or every span: Span {
       result.leaves(part.card, debater, id, span) == (part.piece_of(to) == span)
@@ -195,7 +202,90 @@ fn is_saved(own: [SavedHighlight], id: Str, piece: Span) -> Bool {
 }
 
 pub fn Plan.changes_nothing(self) -> Bool {
+  claim result == every change in @changes { change.put.size == 0 and change.remove.size == 0 }
+
   @changes.all(change => change.put.is_empty() and change.remove.is_empty())
+}
+
+// Says that `later` has the same text and splits as `earlier`, and that the entry's highlights are
+// as the plan left them. Anything else may have changed, such as versions and other highlights.
+spec fn Plan.was_saved(
+  self,
+  debater: Str,
+  marked: MarkedCard,
+  earlier: Quotation,
+  later: Quotation,
+) -> Bool {
+  @is_based_on(earlier)
+    and later.passage == earlier.passage
+    and later.parts.size == earlier.parts.size
+    and every index, part in later.parts {
+      part.span == earlier.parts[index].span and every id: Text {
+        if marked.names(id) {
+          every span: Span {
+            part.card.has_highlight(debater, id, span)
+              == @changes[index].leaves(earlier.parts[index].card, debater, id, span)
+          }
+        }
+      }
+    }
+}
+
+// Once a plan is saved, the same entry leaves nothing more to send.
+pub proof fn second_plan_is_empty(
+  debater: Str,
+  marked: MarkedCard,
+  earlier: Quotation,
+  later: Quotation,
+) {
+  require marked.has_distinct_ids()
+  claim if Plan(debater, marked, earlier) returns first
+      and Plan(debater, marked, later) returns second {
+    if first.was_saved(debater, marked, earlier, later) { second.changes_nothing() }
+  }
+
+  if Plan(debater, marked, earlier) returns first
+      and Plan(debater, marked, later) returns second
+      and first.was_saved(debater, marked, earlier, later) {
+    prove every highlight in marked.highlights {
+      first.moved.get(highlight.id) == second.moved.get(highlight.id)
+    }
+
+    prove every index, change in second.changes { change.put.size == 0 } by {
+      if change.put.first() is some(put) {
+        prove first.moved.get(put.id) == second.moved.get(put.id)
+        prove marked.names(put.id)
+        prove every saved in later.parts[index].card.highlights {
+          later.parts[index].card.has_highlight(saved.debater, saved.id, saved.span())
+        }
+
+        prove later.parts[index].card.has_just(debater, put.id, put.span())
+      }
+    }
+
+    prove every index, change in second.changes { change.remove.size == 0 } by {
+      if change.remove.first() is some(id) {
+        prove change.remove.has(id)
+        prove marked.names(id)
+        prove first.changes[index].removes_just(
+          earlier.parts[index],
+          debater,
+          first.moved,
+          marked.erased,
+        )
+        prove first.moved.get(id) == second.moved.get(id)
+        prove every highlight in first.changes[index].put { highlight.id != id }
+        prove every span: Span {
+          not first.changes[index].leaves(earlier.parts[index].card, debater, id, span)
+        }
+
+        prove every span: Span { not later.parts[index].card.has_highlight(debater, id, span) }
+        prove every saved in later.parts[index].card.highlights {
+          later.parts[index].card.has_highlight(saved.debater, saved.id, saved.span())
+        }
+      }
+    }
+  }
 }
 
 // Counts the words that the debater will have highlighted on each part once the plan is saved,

@@ -24,6 +24,13 @@ pub spec fn Card.has_highlight(self, debater: Str, id: Str, span: Span) -> Bool 
   }
 }
 
+// Says that the debater has this highlight, and no other by its id.
+pub spec fn Card.has_just(self, debater: Str, id: Str, span: Span) -> Bool {
+  @has_highlight(debater, id, span) and every saved in @highlights {
+    if saved.debater == debater and saved.id == id { saved.span() == span }
+  }
+}
+
 // `span` is where the card's text is in the whole quotation.
 pub type Part {
   pub readonly id: Text,

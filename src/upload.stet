@@ -107,6 +107,11 @@ fn upload_card(server: Server, debater: Str, marked: MarkedCard, listed: Set<Tex
       and reading == current
   }
 
+  // A plan that changes nothing isn't sent.
+  claim before Server.save(_, _, changes) {
+    any change in changes { change.put.size > 0 or change.remove.size > 0 }
+  }
+
   // Each save has a reading of its own, so a refused one is never just sent again.
   claim before Server.save(_, _, _) { Server.save.calls.size < quotation.gather.calls.size }
 
