@@ -45,6 +45,12 @@ pub type Quotation { pub readonly parts: List<Part>, pub readonly passage: Passa
   // Whatever a span covers in the whole quotation, its pieces cover on the cards, in that order.
   claim every span: Span { @passage.words_under(span) == words_on_cards(@parts, span) }
 
+pub spec fn Quotation.has_distinct_parts(self) -> Bool {
+  every index, part in @parts {
+    every earlier in 0..index { @parts[earlier].id != part.id }
+  }
+}
+
 // What a debater reads aloud, card by card, if each has its piece of this span highlighted.
 pub spec fn words_on_cards(parts: [Part], span: Span) -> [List<Char>] {
   parts.flat_map(part => part.words_under(span))
@@ -126,6 +132,8 @@ pub fn gather<E>(id: Str, listed: Set<Text>, read_card: fn(Str) -> Card? fails E
     every part in result.parts { part.id == id or not listed.has(part.id) }
   }
 
+  claim if succeeds { result.has_distinct_parts() }
+
   var cards = follow([id], next => next == id or not listed.has(next), read_card)
 
   // A part may be named both here and under a listed card, and then it goes with that card.
@@ -150,8 +158,16 @@ fn follow<E>(
     every found in result { is_wanted(found.0) }
   }
 
+  claim if succeeds {
+    every index, found in result {
+      every earlier in 0..index { result[earlier].0 != found.0 }
+    }
+  }
+
   var waiting = ids.reversed(), seen = Set<Text>(), cards = List<(Text, Card)>()
   while waiting.pop() is some(next) {
+    invariant every found in cards { seen.has(found.0) }
+
     if not is_wanted(next) or not seen.add(next) { continue }
     card = read_card(next) else continue
     waiting.append(card.split_into.reversed())

@@ -20,6 +20,7 @@ pub data Receipt { current: Quotation, plan: Plan, words_to_read: Map<Text, Size
 pub spec fn Receipt.is_true_of(self, debater: Str, marked: MarkedCard) -> Bool {
   (any quotation.gather(id, _, _) returned reading { id == marked.id and reading == @current })
     and @plan.accounts_for(debater, marked, @current)
+    and @plan.has_counts(debater, @current, @words_to_read)
     and (@plan.changes_nothing()
       or any Server.save(_, name, changes) returned _ {
         name == debater and changes == @plan.changes
