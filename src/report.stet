@@ -10,10 +10,23 @@ import ./words { Passage, Span }
 // `outcomes` has one for each of the file's cards.
 pub fn write(markup: Markup, outcomes: [Outcome]) -> Text {
   require outcomes.size == markup.cards.size
+  proved require markup.has_distinct_ids()
+
+  // Each speech is timed at the debater's pace, from a tally of what happened to each entry.
+  claim before time_line(_, tallies, pace) {
+    pace == markup.words_per_minute and every index, card in markup.cards {
+      tallies.get(card.id) is some(found) and found.is_true_of(card, outcomes[index], outcomes)
+    }
+  }
 
   words_by_part = latest_counts(outcomes)
   var tallies = Map<Text, Tally>(), attention = List<Text>()
   for index, card in markup.cards {
+    invariant every done in 0..index {
+      tallies.get(markup.cards[done].id) is some(found)
+        and found.is_true_of(markup.cards[done], outcomes[done], outcomes)
+    }
+
     tallies[card.id] = tally(card, outcomes[index], words_by_part)
     attention.append(attention_lines(card, outcomes[index]))
   }
@@ -38,9 +51,34 @@ fn section(title: Str, lines: [Text]) -> Text {
 data Tally { words_offline: Size, words_now: Size?, unsaved_highlights: Size }
 
 // Two entries can share a part, and then only the later count has the highlights of both.
+spec fn latest_count(outcomes: [Outcome], part: Str) -> Size? {
+  outcome = outcomes.last() else return none
+  if outcome is :uploaded(receipt) and receipt.words_to_read.get(part) is some(words) {
+    return words
+  }
+
+  latest_count(outcomes[..outcomes.size - 1], part)
+}
+
+// Says that the tally has the words on all of the entry's parts, and each highlight that wasn't
+// saved.
+spec fn Tally.is_true_of(self, card: MarkedCard, outcome: Outcome, all: [Outcome]) -> Bool {
+  match outcome {
+    :uploaded(receipt) => @unsaved_highlights == receipt.plan.set_aside.size
+      and @words_now is some(words)
+      and words == receipt.current.parts.sum(part => latest_count(all, part.id) else 0)
+    :missing => @unsaved_highlights == card.highlights.size and @words_now == 0
+    :failed(_) | :not_tried => @unsaved_highlights == card.highlights.size and @words_now is none
+  }
+}
+
 fn latest_counts(outcomes: [Outcome]) -> Map<Text, Size> {
+  claim every part: Text { result.get(part) == latest_count(outcomes, part) }
+
   var counts = Map<Text, Size>()
-  for outcome in outcomes {
+  for done, outcome in outcomes {
+    invariant every part: Text { counts.get(part) == latest_count(outcomes[..done], part) }
+
     :uploaded(receipt) = outcome else continue
     for part, words in receipt.words_to_read { counts[part] = words }
   }
@@ -66,6 +104,20 @@ fn tally(card: MarkedCard, outcome: Outcome, words_by_part: Map<Text, Size>) -> 
 }
 
 fn time_line(speech: Speech, tallies: Map<Text, Tally>, pace: Pace) -> Text {
+  // A speech has a time only if each of its cards has a count, and a card counts each time it's
+  // listed.
+  claim before known_time_line(name, words, _, unsaved, at_pace) {
+    name == speech.name
+      and at_pace == pace
+      and (every id in speech.cards { tallies.get(id)?.words_now is not none })
+      and words == speech.cards.sum(id => tallies.get(id)?.words_now else 0)
+      and unsaved == speech.cards.sum(id => tallies.get(id)?.unsaved_highlights else 0)
+  }
+
+  claim if every id in speech.cards { tallies.get(id)?.words_now is not none } {
+    any known_time_line(_, _, _, _, _) returned line { result == line }
+  }
+
   var words_offline: Size = 0, words_now: Size = 0, unsaved = 0
   for id in speech.cards {
     card = tallies.get(id) else panic("a speech's cards are all in the file")
@@ -74,8 +126,18 @@ fn time_line(speech: Speech, tallies: Map<Text, Tally>, pace: Pace) -> Text {
     unsaved += card.unsaved_highlights
   }
 
+  known_time_line(speech.name, words_now, words_offline, unsaved, pace)
+}
+
+fn known_time_line(
+  name: Str,
+  words_now: Size,
+  words_offline: Size,
+  unsaved: Int,
+  pace: Pace,
+) -> Text {
   now = "{clock_time(reading_seconds(words_now, pace))} for {words_now.with_noun("word", "words")}"
-  line = "{speech.name}: {now} (offline {clock_time(reading_seconds(words_offline, pace))})"
+  line = "{name}: {now} (offline {clock_time(reading_seconds(words_offline, pace))})"
   if unsaved == 0 { return line }
   "{line}, with {unsaved.with_noun("highlight", "highlights")} still to place"
 }
