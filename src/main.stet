@@ -62,6 +62,13 @@ fn main() -> u8 {
     result != 2 and every outcome in outcomes { outcome is :uploaded(_) | :missing or result == 3 }
   }
 
+  // After an upload, it only exits with 0 or 1 once the report on that upload has been printed.
+  claim after upload.upload_all(_, uploaded) returned outcomes {
+    result == 3 or any report.write(markup, reported) returned text {
+      markup == uploaded and identical(reported, outcomes) and io.write_stdout(text) returned _
+    }
+  }
+
   options = cli.read<Options>("upload-highlights") catch e { return cli.report(e) }
   markup = offline.parse(io.read(options.file.path())) catch e {
     return io.report(could_not_start, "can't read the highlights: {e}")

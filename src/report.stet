@@ -19,6 +19,11 @@ pub fn write(markup: Markup, outcomes: [Outcome]) -> Text {
     }
   }
 
+  // The report ends with what needs attention, and that leaves nothing out.
+  claim last section(_, lines) returned ending
+    and result.ends_with(ending)
+    and every index, card in markup.cards { reports(lines, card.id, outcomes[index]) }
+
   words_by_part = latest_counts(outcomes)
   var tallies = Map<Text, Tally>(), attention = List<Text>()
   for index, card in markup.cards {
@@ -26,6 +31,8 @@ pub fn write(markup: Markup, outcomes: [Outcome]) -> Text {
       tallies.get(markup.cards[done].id) is some(found)
         and found.is_true_of(markup.cards[done], outcomes[done], outcomes)
     }
+
+    invariant every done in 0..index { reports(attention, markup.cards[done].id, outcomes[done]) }
 
     tallies[card.id] = tally(card, outcomes[index], words_by_part)
     attention.append(attention_lines(card, outcomes[index]))
@@ -153,7 +160,22 @@ fn clock_time(seconds: Int) -> Text { "{seconds / 60}:{(seconds % 60).zero_pad(2
 
 // ## What needs attention
 
+// Says that a line names each highlight that was set aside, or the card if it wasn't uploaded.
+spec fn reports(lines: [Text], card: Str, outcome: Outcome) -> Bool {
+  if outcome is :uploaded(receipt) {
+    every review in receipt.plan.set_aside {
+      any line in lines {
+        line.starts_with("{card}, highlight {review.highlight.id}: ")
+      }
+    }
+  } else {
+    any line in lines { line.starts_with("{card}: ") }
+  }
+}
+
 fn attention_lines(card: MarkedCard, outcome: Outcome) -> List<Text> {
+  claim reports(result, card.id, outcome)
+
   match outcome {
     :uploaded(receipt) => {
       chars = card.text.char_list()
@@ -175,6 +197,8 @@ fn describe(failure: Failure) -> Text {
 const max_places_shown = 5
 
 fn review_lines(card: Str, old_chars: [Char], review: SetAside, current: Quotation) -> List<Text> {
+  claim result.size > 0 and result[0].starts_with("{card}, highlight {review.highlight.id}: ")
+
   var lines: List<Text> = [
     "{card}, highlight {review.highlight.id}: {review.doubt.explanation}",
     "  offline: {excerpt(old_chars, review.highlight.span())}",
