@@ -1,4 +1,6 @@
 // A quotation as the server has it now, which is one card, or several if teammates have split it.
+part proofs/quotation
+
 import json { Json }
 import ./words { Passage, Span }
 
@@ -89,26 +91,6 @@ pub fn Quotation.new(cards: [(Text, Card)]) -> Quotation {
   Quotation { parts, passage: whole }
 }
 
-// Once a part is added to a passage, a span reads as it did before, and then on that part.
-proof fn reads_on(before: Passage, part: Part, whole: Passage, span: Span) {
-  require whole.words.size == before.words.size + part.passage.words.size
-    and before.words.is_prefix_of(whole.words)
-  require every at, word in part.passage.words {
-    added = whole.words[before.words.size + at]
-    added.letters == word.letters and added.span.is_shifted(word.span, part.span.start)
-  }
-
-  claim whole.words_under(span) == before.words_under(span) + part.words_under(span)
-
-  added = whole.words[before.words.size..]
-  prove whole.words == before.words + added
-  if part.piece_of(span) is some(piece) {
-    words.read_alike(added, span, part.passage.words, piece)
-  } else {
-    filter_none(added, word => word.span.overlaps(span))
-  }
-}
-
 // Takes a span of the whole quotation, and returns as much of it as is on this card, counted from
 // the card's start.
 pub fn Part.piece_of(self, span: Span) -> Span? {
@@ -124,6 +106,72 @@ pub fn Part.piece_of(self, span: Span) -> Span? {
   }
 }
 
+// ## Reading an entry's cards
+
+// Says that every card read so far was as `server` has it, so that no teammate got in between.
+spec fn reads_agree(server: Map<Text, Card>) -> Bool {
+  every ask(id, _) returned card { server.get(id) == card }
+}
+
+// Says that each card on the path was split into the next, and that it doesn't return to its first.
+spec fn is_path(server: Map<Text, Card>, path: [Text]) -> Bool {
+  path.size > 0 and (every id in path { server.has(id) }) and every at in 1..path.size {
+    path[at] != path[0] and server[path[at - 1]].split_into.has(path[at])
+  }
+}
+
+spec fn passes(path: [Text], listed: Set<Text>) -> Bool {
+  any at in 1..path.size { listed.has(path[at]) }
+}
+
+// Says that the group has whatever its cards were split into, except perhaps for `entry`.
+spec fn is_closed(server: Map<Text, Card>, group: Set<Text>, entry: Str) -> Bool {
+  every id, card in server {
+    if group.has(id) {
+      every next in card.split_into { next == entry or group.has(next) }
+    }
+  }
+}
+
+spec fn Quotation.has_part(self, id: Str) -> Bool {
+  any part in @parts { part.id == id }
+}
+
+// Says that a card that's reached by way of another listed card isn't a part, however else it's
+// reached.
+spec fn Quotation.leaves_out_theirs(
+  self,
+  server: Map<Text, Card>,
+  entry: Str,
+  listed: Set<Text>,
+) -> Bool {
+  every path: List<Text> {
+    if is_path(server, path) and path[0] == entry and passes(path, listed) {
+      not @has_part(path[path.size - 1])
+    }
+  }
+}
+
+// Says that each card that's reached is a part, unless another listed card leads to it, which would
+// put it in every closed group that has those cards.
+spec fn Quotation.has_the_rest(
+  self,
+  server: Map<Text, Card>,
+  entry: Str,
+  listed: Set<Text>,
+) -> Bool {
+  every path: List<Text> {
+    every theirs: Set<Text> {
+      if is_path(server, path)
+          and path[0] == entry
+          and is_closed(server, theirs, entry)
+          and (every other in listed { other == entry or theirs.has(other) }) {
+        @has_part(path[path.size - 1]) or theirs.has(path[path.size - 1])
+      }
+    }
+  }
+}
+
 // Reads the card with this id, and all that it was split into. `listed` has the cards with entries
 // in the debater's file. Any other of those stands by itself, so it's left out as if its words had
 // been trimmed, and so is whatever it was split into.
@@ -134,16 +182,64 @@ pub fn gather<E>(id: Str, listed: Set<Text>, read_card: fn(Str) -> Card? fails E
 
   claim if succeeds { result.has_distinct_parts() }
 
+  // Each part is a card as it was just read.
+  claim if succeeds {
+    every part in result.parts {
+      any ask(asked, _) returned card { asked == part.id and card == part.card }
+    }
+  }
+
+  claim every server: Map<Text, Card> {
+    if succeeds and reads_agree(server) {
+      result.leaves_out_theirs(server, id, listed) and result.has_the_rest(server, id, listed)
+    }
+  }
+
   var cards = follow([id], next => next == id or not listed.has(next), read_card)
+  spec near = cards
+  spec var far = cards[..0]
 
   // A part may be named both here and under a listed card, and then it goes with that card.
   if cards.size > 1 {
     others = cards.flat_map(((_, card)) => card.split_into.filter(next => listed.has(next)))
-    theirs = Set.of(follow(others, next => next != id, read_card).map(((part, _)) => part))
+    prove every found in near {
+      every next in found.1.split_into { not listed.has(next) or others.has(next) }
+    }
+
+    their_cards = follow(others, next => next != id, read_card)
+    spec far = their_cards
+    prove every next in others {
+      next == id or has_id(far, next) or ask(next, _) returned none
+    }
+
+    prove every found in far {
+      every next in found.1.split_into {
+        next == id or has_id(far, next) or ask(next, _) returned none
+      }
+    }
+
+    theirs = Set.of(their_cards.map(((part, _)) => part))
     cards.retain(((part, _)) => not theirs.has(part))
   }
 
-  Quotation(cards)
+  whole = Quotation(cards)
+  prove every part: Text {
+    whole.has_part(part) == (has_id(near, part) and not has_id(far, part))
+  }
+
+  prove is_under_listed(id, listed, far)
+  prove every server: Map<Text, Card> {
+    if reads_agree(server) {
+      whole.leaves_out_theirs(server, id, listed) and whole.has_the_rest(server, id, listed)
+    }
+  } by {
+    prove are_from(server, near) and are_from(server, far)
+    prove has_near(server, id, listed, near)
+    prove near.size <= 1 or has_far(server, id, listed, near, far)
+    near_but_not_far(server, id, listed, near, far, whole)
+  }
+
+  whole
 }
 
 // Reads these cards and what they were split into, in reading order, going no further at a card
@@ -164,15 +260,57 @@ fn follow<E>(
     }
   }
 
+  claim if succeeds {
+    every found in result {
+      any ask(asked, _) returned card { asked == found.0 and card == found.1 }
+    }
+  }
+
+  // No wanted card is missed.
+  claim if succeeds {
+    every id: Text {
+      if is_wanted(id) and is_named(id, ids, result) {
+        has_id(result, id) or ask(id, _) returned none
+      }
+    }
+  }
+
+  // Each card was named by `ids` or an earlier card.
+  claim if succeeds {
+    every index, found in result { is_named(found.0, ids, result[..index]) }
+  }
+
   var waiting = ids.reversed(), seen = Set<Text>(), cards = List<(Text, Card)>()
   while waiting.pop() is some(next) {
     invariant every found in cards { seen.has(found.0) }
+    invariant every found in cards {
+      any ask(asked, _) returned card { asked == found.0 and card == found.1 }
+    }
+
+    invariant every id in seen { has_id(cards, id) or ask(id, _) returned none }
+    invariant every id: Text {
+      if is_wanted(id) and is_named(id, ids, cards) { seen.has(id) or waiting.has(id) }
+    }
+
+    invariant every id in waiting { is_named(id, ids, cards) }
+    invariant every index, found in cards { is_named(found.0, ids, cards[..index]) }
 
     if not is_wanted(next) or not seen.add(next) { continue }
-    card = read_card(next) else continue
+    card = ask(next, read_card) else continue
     waiting.append(card.split_into.reversed())
     cards.push((next, card))
   }
 
   cards
 }
+
+spec fn has_id(cards: [(Text, Card)], id: Str) -> Bool {
+  any found in cards { found.0 == id }
+}
+
+spec fn is_named(id: Str, ids: [Text], cards: [(Text, Card)]) -> Bool {
+  ids.has(id) or any found in cards { found.1.split_into.has(id) }
+}
+
+// Every card is read through here, so that claims can name those calls.
+fn ask<E>(id: Str, read_card: fn(Str) -> Card? fails E) -> Card? { read_card(id) }

@@ -53,6 +53,14 @@ pub fn upload_all(server: Server, markup: Markup) -> List<Outcome> {
     }
   }
 
+  // Each card is read as an entry of this file, so the cards that stand by themselves are its
+  // entries.
+  claim before quotation.gather(_, others, _) {
+    every id: Text {
+      others.has(id) == any card in markup.cards { card.id == id }
+    }
+  }
+
   listed = Set<Text>.of(markup.cards.map(card => card.id))
   var outcomes = List<Outcome>()
   for done, card in markup.cards {
