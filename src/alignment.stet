@@ -6,9 +6,41 @@
 //
 // A diff gives one of the best alignments, and hides the others. Ties matter here, so this scores
 // every place that a phrase could have gone to.
+part proofs/alignment
+
 import ./words { Passage, Phrase }
 
 pub type Score = u32
+
+// In claims, an alignment lists the new position of each old word, or -1 if that word was cut.
+pub spec fn is_alignment(old_text: Passage, new_text: Passage, to: [Int]) -> Bool {
+  to.size == old_text.words.size and every index, at in to {
+    at == -1
+      or (0 <= at < new_text.words.size
+        and new_text.words[at].letters == old_text.words[index].letters
+        and every earlier in 0..index { to[earlier] < at })
+  }
+}
+
+pub spec fn points(to: [Int]) -> Int {
+  at = to.last() else return 0
+  earlier = to[..to.size - 1]
+  points(earlier) + if at < 0 { 0 } else { 1 + following_point(earlier, at) }
+}
+
+// The second point, for a pair at this new position that comes next.
+spec fn following_point(earlier: [Int], at: Int) -> Int {
+  if earlier.size > 0 and at > 0 and earlier[earlier.size - 1] == at - 1 { 1 } else { 0 }
+}
+
+pub spec fn is_best_score(old_text: Passage, new_text: Passage, score: Int) -> Bool {
+  opaque
+
+  (any to: List<Int> { is_alignment(old_text, new_text, to) and points(to) == score })
+    and every to: List<Int> {
+      if is_alignment(old_text, new_text, to) { points(to) <= score }
+    }
+}
 
 // What the best alignment scores, for each thing that could have happened to one phrase.
 pub data Scores {
@@ -19,18 +51,59 @@ pub data Scores {
 }
 
 // Each spelling has a number, since numbers are quicker to compare.
-pub type Aligner { old_words: List<Int>, new_words: List<Int> }
+pub type Aligner {
+  old_words: List<Int>,
+  new_words: List<Int>,
+  pub readonly old_text: ProofOnly<Passage>,
+  pub readonly new_text: ProofOnly<Passage>,
+}
+  claim are_numbered(@old_text, @new_text, @old_words, @new_words)
+
+spec fn are_numbered(
+  old_text: Passage,
+  new_text: Passage,
+  old_words: [Int],
+  new_words: [Int],
+) -> Bool {
+  old_words.size == old_text.words.size
+    and new_words.size == new_text.words.size
+    and every i, old_word in old_text.words {
+      every j, new_word in new_text.words {
+        (old_words[i] == new_words[j]) == (old_word.letters == new_word.letters)
+      }
+    }
+}
 
 pub fn Aligner.new(old_text: Passage, new_text: Passage) -> Aligner {
+  claim result.old_text == old_text and result.new_text == new_text
+
   var numbers = Map<List<Char>, Int>()
   Aligner {
     old_words: number_words(old_text, edit numbers),
     new_words: number_words(new_text, edit numbers),
+    old_text: proof_only(old_text),
+    new_text: proof_only(new_text),
+  }
+}
+
+// Says that each spelling has its own number, and that the next is free.
+spec fn are_positions(numbers: Map<List<Char>, Int>) -> Bool {
+  every letters, number in numbers {
+    number < numbers.size
+      and every others, other in numbers { other != number or others == letters }
   }
 }
 
 fn number_words(passage: Passage, edit numbers: Map<List<Char>, Int>) -> List<Int> {
+  proved require are_positions(numbers)
+  claim are_positions(numbers)
+    and every letters, number in old numbers { numbers.get(letters) == number }
+  claim result.size == passage.words.size
+    and every at, word in passage.words { numbers.get(word.letters) == result[at] }
+
   passage.words.map(word => {
+    invariant are_positions(numbers)
+
     unused = numbers.size
     numbers.get_or_insert(word.letters, unused)
   })
@@ -40,6 +113,9 @@ fn number_words(passage: Passage, edit numbers: Map<List<Char>, Int>) -> List<In
 // new text's size times the number of phrases.
 pub fn Aligner.score(self, phrases: [Phrase]) -> Map<Phrase, Scores> {
   require every phrase in phrases { phrase.end <= @old_words.size }
+  claim every phrase in phrases {
+    result.get(phrase) is some(scores) and is_best_score(@old_text, @new_text, scores.best)
+  }
 
   old_size = @old_words.size
   new_size = @new_words.size
@@ -50,21 +126,36 @@ pub fn Aligner.score(self, phrases: [Phrase]) -> Map<Phrase, Scores> {
   rows_before = rows_at(firsts + [old_size], @old_words, @new_words)
   rows_after = rows_at(rests, @old_words.reversed(), @new_words.reversed())
   best = rows_before[old_size].apart[new_size]
+  proof top_is_best(@old_text, @new_text, @old_words, @new_words)
 
-  Map.of(phrases, phrase => {
-    before = rows_before[phrase.first]
-    after = rows_after[old_size - phrase.end]
+  prove best == top(@old_words, @new_words, old_size, new_size, false)
 
-    var if_cut: Score = 0
-    for at in 0..=new_size {
-      if_cut = max(if_cut, before.apart[at] + after.apart[new_size - at])
-    }
+  var scored = Map<Phrase, Scores>()
+  for done, phrase in phrases {
+    invariant every earlier in phrases[..done] { scored.has(earlier) }
+    invariant every _, scores in scored { is_best_score(@old_text, @new_text, scores.best) }
 
-    own = Score(2 * phrase.size() - 1)
-    places = max(new_size - phrase.size() + 1, 0)
-    if_at = List.filled_by(places, at => before.joined[at] + own + after.joined[places - 1 - at])
-    (phrase, Scores { best, if_cut, if_at })
-  })
+    scored[phrase] =
+      scores_between(rows_before[phrase.first], phrase, rows_after[old_size - phrase.end], best)
+  }
+
+  scored
+}
+
+// Takes the rows for the old words before the phrase, and for those after it.
+fn scores_between(before: Row, phrase: Phrase, after: Row, best: Score) -> Scores {
+  claim result.best == best
+
+  new_size = before.apart.size - 1
+  var if_cut: Score = 0
+  for at in 0..=new_size {
+    if_cut = max(if_cut, before.apart[at] + after.apart[new_size - at])
+  }
+
+  own = Score(2 * phrase.size() - 1)
+  places = max(new_size - phrase.size() + 1, 0)
+  if_at = List.filled_by(places, at => before.joined[at] + own + after.joined[places - 1 - at])
+  Scores { best, if_cut, if_at }
 }
 
 // The best scores for some of the first old words, against each number of the first new words.
@@ -74,11 +165,27 @@ data Row { apart: List<Score>, joined: List<Score> }
 
 // Returns the row for each of these counts of old words.
 fn rows_at(counts: [Int], old_words: [Int], new_words: [Int]) -> Map<Int, Row> {
+  proved require every count in counts { 0 <= count <= old_words.size }
+  claim every count in counts {
+    result.get(count) is some(row) and row.is_for(old_words, new_words, count)
+  }
+
   wanted = Set.of(counts)
   zeros = List.filled(new_words.size + 1, Score(0))
   var row = Row { apart: zeros, joined: zeros }, rows = Map<Int, Row>()
   for count in 0..=(counts.max() else return rows) {
-    if count > 0 { row.add_word(old_words[count - 1], new_words) }
+    invariant row.is_for(old_words, new_words, max(count - 1, 0))
+    invariant every done in 0..count {
+      not wanted.has(done)
+        or (rows.get(done) is some(kept) and kept.is_for(old_words, new_words, done))
+    }
+
+    if count > 0 {
+      spec above = row
+      row.add_word(old_words[count - 1], new_words)
+      proof next_row(above, row, old_words, new_words, count, new_words.size)
+    }
+
     if wanted.has(count) { rows[count] = row }
   }
 
@@ -88,8 +195,17 @@ fn rows_at(counts: [Int], old_words: [Int], new_words: [Int]) -> Map<Int, Row> {
 fn Row.add_word(edit self, old_word: Int, new_words: [Int]) {
   require @apart.size == new_words.size + 1 and @joined.size == new_words.size + 1
 
+  proved require @apart[0] == 0 and @joined[0] == 0
+  claim @follows(old self, old_word, new_words, new_words.size)
+
   var diagonal: Score = 0, best: Score = 0
   for at, new_word in new_words {
+    invariant @follows(old self, old_word, new_words, at)
+    invariant diagonal == (old @joined)[at] and best == @apart[at]
+    invariant every later in at + 1..=new_words.size {
+      @apart[later] == (old @apart)[later] and @joined[later] == (old @joined)[later]
+    }
+
     paired = if new_word == old_word { diagonal + 1 } else { 0 }
     diagonal = @joined[at + 1]
     best = max(best, max(@apart[at + 1], paired))
