@@ -33,13 +33,37 @@ spec fn following_point(earlier: [Int], at: Int) -> Int {
   if earlier.size > 0 and at > 0 and earlier[earlier.size - 1] == at - 1 { 1 } else { 0 }
 }
 
-pub spec fn is_best_score(old_text: Passage, new_text: Passage, score: Int) -> Bool {
+pub spec fn is_best(old_text: Passage, new_text: Passage, to: [Int]) -> Bool {
+  is_alignment(old_text, new_text, to) and every other: List<Int> {
+    if is_alignment(old_text, new_text, other) { points(other) <= points(to) }
+  }
+}
+
+// Says that the phrase's words stay together, and begin at the new word `at`.
+spec fn keeps(to: [Int], phrase: Phrase, at: Int) -> Bool {
+  at >= 0
+    and phrase.end <= to.size
+    and every index in phrase.first..phrase.end { to[index] == at + index - phrase.first }
+}
+
+spec fn cuts(to: [Int], phrase: Phrase) -> Bool {
+  phrase.end <= to.size and every index in phrase.first..phrase.end { to[index] == -1 }
+}
+
+// Says that one of the best alignments keeps the phrase together at this place.
+pub spec fn fits(old_text: Passage, new_text: Passage, phrase: Phrase, place: Phrase) -> Bool {
   opaque
 
-  (any to: List<Int> { is_alignment(old_text, new_text, to) and points(to) == score })
-    and every to: List<Int> {
-      if is_alignment(old_text, new_text, to) { points(to) <= score }
-    }
+  place.end - place.first == phrase.end - phrase.first and any to: List<Int> {
+    is_best(old_text, new_text, to) and keeps(to, phrase, place.first)
+  }
+}
+
+// Says that one of the best alignments keeps none of the phrase's words.
+pub spec fn may_be_cut(old_text: Passage, new_text: Passage, phrase: Phrase) -> Bool {
+  opaque
+
+  any to: List<Int> { is_best(old_text, new_text, to) and cuts(to, phrase) }
 }
 
 // What the best alignment scores, for each thing that could have happened to one phrase.
@@ -48,6 +72,16 @@ pub data Scores {
   if_cut: Score,  // if none of its words survived
   // if it begins at this new word; only meaningful where the words are the same
   if_at: List<Score>,
+}
+
+// Says that a score is as high as the best just where one of the best alignments does that.
+pub spec fn Scores.are_true(self, old_text: Passage, new_text: Passage, phrase: Phrase) -> Bool {
+  (@if_cut >= @best) == may_be_cut(old_text, new_text, phrase) and every place: Phrase {
+    fits(old_text, new_text, phrase, place)
+      == (new_text.has_at(place, old_text, phrase)
+        and @if_at.get(place.first) is some(score)
+        and score >= @best)
+  }
 }
 
 // Each spelling has a number, since numbers are quicker to compare.
@@ -114,7 +148,7 @@ fn number_words(passage: Passage, edit numbers: Map<List<Char>, Int>) -> List<In
 pub fn Aligner.score(self, phrases: [Phrase]) -> Map<Phrase, Scores> {
   require every phrase in phrases { phrase.end <= @old_words.size }
   claim every phrase in phrases {
-    result.get(phrase) is some(scores) and is_best_score(@old_text, @new_text, scores.best)
+    result.get(phrase) is some(scores) and scores.are_true(@old_text, @new_text, phrase)
   }
 
   old_size = @old_words.size
@@ -126,17 +160,19 @@ pub fn Aligner.score(self, phrases: [Phrase]) -> Map<Phrase, Scores> {
   rows_before = rows_at(firsts + [old_size], @old_words, @new_words)
   rows_after = rows_at(rests, @old_words.reversed(), @new_words.reversed())
   best = rows_before[old_size].apart[new_size]
-  proof top_is_best(@old_text, @new_text, @old_words, @new_words)
 
   prove best == top(@old_words, @new_words, old_size, new_size, false)
 
   var scored = Map<Phrase, Scores>()
   for done, phrase in phrases {
     invariant every earlier in phrases[..done] { scored.has(earlier) }
-    invariant every _, scores in scored { is_best_score(@old_text, @new_text, scores.best) }
+    invariant every key, scores in scored { scores.are_true(@old_text, @new_text, key) }
 
-    scored[phrase] =
-      scores_between(rows_before[phrase.first], phrase, rows_after[old_size - phrase.end], best)
+    before = rows_before[phrase.first]
+    after = rows_after[old_size - phrase.end]
+    scores = scores_between(before, phrase, after, best)
+    proof rows_give_true_scores(self, before, phrase, after, scores)
+    scored[phrase] = scores
   }
 
   scored
@@ -144,7 +180,8 @@ pub fn Aligner.score(self, phrases: [Phrase]) -> Map<Phrase, Scores> {
 
 // Takes the rows for the old words before the phrase, and for those after it.
 fn scores_between(before: Row, phrase: Phrase, after: Row, best: Score) -> Scores {
-  claim result.best == best
+  proved require before.has_size(before.apart.size) and after.has_size(before.apart.size)
+  claim result.best == best and result.are_between(before, phrase, after)
 
   new_size = before.apart.size - 1
   var if_cut: Score = 0

@@ -121,24 +121,461 @@ proof fn aligns_as_numbered(
     == (to.size == old_words.size and aligns(old_words, new_words, to, new_words.size))
 }
 
-proof fn top_is_best(old_text: Passage, new_text: Passage, old_words: [Int], new_words: [Int]) {
-  require are_numbered(old_text, new_text, old_words, new_words)
-  claim is_best_score(
-    old_text,
-    new_text,
-    top(old_words, new_words, old_words.size, new_words.size, false),
-  )
+spec fn best_score(old_words: [Int], new_words: [Int]) -> Int {
+  top(old_words, new_words, old_words.size, new_words.size, false)
+}
 
-  score = top(old_words, new_words, old_words.size, new_words.size, false)
-  prove every to: List<Int> {
-    if is_alignment(old_text, new_text, to) { points(to) <= score }
+spec fn aligns_all(old_words: [Int], new_words: [Int], to: [Int]) -> Bool {
+  to.size == old_words.size and aligns(old_words, new_words, to, new_words.size)
+}
+
+proof fn best_has_top_score(
+  old_text: Passage,
+  new_text: Passage,
+  old_words: [Int],
+  new_words: [Int],
+  to: [Int],
+) {
+  require are_numbered(old_text, new_text, old_words, new_words)
+  claim is_best(old_text, new_text, to)
+    == (aligns_all(old_words, new_words, to) and points(to) >= best_score(old_words, new_words))
+
+  prove every other: List<Int> {
+    if is_alignment(old_text, new_text, other) { points(other) <= best_score(old_words, new_words) }
   } by {
-    aligns_as_numbered(old_text, new_text, old_words, new_words, to)
-    at_most_top(old_words, new_words, to, new_words.size, false)
+    aligns_as_numbered(old_text, new_text, old_words, new_words, other)
+    at_most_top(old_words, new_words, other, new_words.size, false)
   }
 
   best = traced(old_words, new_words, old_words.size, new_words.size, false)
   aligns_as_numbered(old_text, new_text, old_words, new_words, best)
-  at_most_top(old_words, new_words, best, new_words.size, false)
-  prove is_alignment(old_text, new_text, best) and points(best) == score
+  aligns_as_numbered(old_text, new_text, old_words, new_words, to)
+  prove is_alignment(old_text, new_text, best) and points(best) >= best_score(old_words, new_words)
+}
+
+// ## An alignment's points, a piece at a time
+
+proof fn points_add_up(head: [Int], tail: [Int]) {
+  decreases tail.size
+  claim points(head + tail)
+    == points(head) + points(tail) + if tail.size > 0 { following_point(head, tail[0]) } else { 0 }
+
+  if tail.size > 0 {
+    points_add_up(head, tail[..tail.size - 1])
+    prove (head + tail)[..head.size + tail.size - 1] == head + tail[..tail.size - 1]
+  }
+}
+
+proof fn points_of_run(run: [Int], at: Int) {
+  require run.size > 0 and at >= 0 and every index, each in run { each == at + index }
+  claim points(run) == 2 * run.size - 1
+
+  if run.size > 1 { points_of_run(run[..run.size - 1], at) }
+}
+
+proof fn points_of_cut(run: [Int]) {
+  require every each in run { each == -1 }
+  claim points(run) == 0
+
+  if run.size > 0 { points_of_cut(run[..run.size - 1]) }
+}
+
+// The same alignment, of both texts read from their ends.
+spec fn mirrored(to: [Int], new_size: Int) -> [Int] {
+  claim result.size == to.size and every index, at in result {
+    at == if to[to.size - 1 - index] < 0 { -1 } else { new_size - 1 - to[to.size - 1 - index] }
+  }
+
+  to.reversed().map(at => if at < 0 { -1 } else { new_size - 1 - at })
+}
+
+proof fn points_of_mirrored(to: [Int], new_size: Int) {
+  require every at in to { -1 <= at < new_size }
+  decreases to.size
+  claim points(mirrored(to, new_size)) == points(to)
+
+  if to.size > 0 {
+    earlier = to[..to.size - 1]
+    whole = mirrored(to, new_size)
+    points_of_mirrored(earlier, new_size)
+    prove whole == whole[..1] + mirrored(earlier, new_size)
+    points_add_up(whole[..1], mirrored(earlier, new_size))
+    prove points(whole[..1]) == if whole[0] < 0 { 0 } else { 1 }
+  }
+}
+
+// ## An alignment is what comes before a phrase, the phrase, and what comes after
+
+spec fn back_of(to: [Int], phrase: Phrase, new_size: Int) -> [Int] {
+  require phrase.end <= to.size
+
+  mirrored(to[phrase.end..], new_size)
+}
+
+proof fn points_around(to: [Int], phrase: Phrase, new_size: Int, at: Int) {
+  require phrase.end <= to.size and every each in to { -1 <= each < new_size }
+  claim if cuts(to, phrase) {
+    points(to) == points(to[..phrase.first]) + points(back_of(to, phrase, new_size))
+  }
+
+  claim if keeps(to, phrase, at) {
+    size = phrase.end - phrase.first
+    points(to)
+      == points_before(to[..phrase.first], at, true)
+        + 2 * size
+        - 1
+        + points_before(back_of(to, phrase, new_size), new_size - at - size, true)
+  }
+
+  head = to[..phrase.first]
+  middle = to[phrase.first..phrase.end]
+  tail = to[phrase.end..]
+  prove to == (head + middle) + tail
+  points_add_up(head, middle)
+  points_add_up(head + middle, tail)
+  points_of_mirrored(tail, new_size)
+  if cuts(to, phrase) { points_of_cut(middle) }
+  if keeps(to, phrase, at) { points_of_run(middle, at) }
+}
+
+// The words before the phrase are paired below `low`, and those after it from `high` on.
+proof fn splits(
+  old_words: [Int],
+  new_words: [Int],
+  to: [Int],
+  phrase: Phrase,
+  low: Int,
+  high: Int,
+) {
+  require aligns_all(old_words, new_words, to)
+    and phrase.end <= to.size
+    and 0 <= low <= high <= new_words.size
+  require every index in 0..phrase.first { to[index] < low }
+  require every index in phrase.end..to.size { to[index] == -1 or to[index] >= high }
+  claim aligns(old_words, new_words, to[..phrase.first], low)
+  claim aligns(
+    old_words.reversed(),
+    new_words.reversed(),
+    back_of(to, phrase, new_words.size),
+    new_words.size - high,
+  )
+}
+
+proof fn joins(
+  old_words: [Int],
+  new_words: [Int],
+  head: [Int],
+  middle: [Int],
+  back: [Int],
+  phrase: Phrase,
+  low: Int,
+  high: Int,
+) {
+  require head.size == phrase.first
+    and middle.size == phrase.end - phrase.first
+    and back.size == old_words.size - phrase.end
+  require 0 <= low <= high <= new_words.size
+  require aligns(old_words, new_words, head, low)
+  require aligns(old_words.reversed(), new_words.reversed(), back, new_words.size - high)
+  require every index, at in middle {
+    at == -1
+      or (at == low + index and at < high and new_words[at] == old_words[phrase.first + index])
+  }
+
+  claim aligns_all(old_words, new_words, head + middle + mirrored(back, new_words.size))
+  claim back_of(head + middle + mirrored(back, new_words.size), phrase, new_words.size) == back
+  claim (head + middle + mirrored(back, new_words.size))[..phrase.first] == head
+
+  tail = mirrored(back, new_words.size)
+  prove every index, at in tail {
+    at == -1
+      or (high <= at < new_words.size
+        and new_words[at] == old_words[phrase.end + index]
+        and every earlier in 0..index { tail[earlier] < at })
+  }
+
+  prove (head + middle + tail)[phrase.end..] == tail
+}
+
+// What the rows give for a phrase that goes between the new words `low` and `high`.
+spec fn top_around(
+  old_words: [Int],
+  new_words: [Int],
+  phrase: Phrase,
+  low: Int,
+  high: Int,
+  is_joined: Bool,
+) -> Int {
+  top(old_words, new_words, phrase.first, low, is_joined) + top(
+    old_words.reversed(),
+    new_words.reversed(),
+    old_words.size - phrase.end,
+    new_words.size - high,
+    is_joined,
+  )
+}
+
+// The first new position after all of an alignment's pairs.
+spec fn reach(to: [Int]) -> Int {
+  claim result >= 0 and every at in to { at < result }
+  claim result == 0 or to.has(result - 1)
+
+  at = to.last() else return 0
+  max(reach(to[..to.size - 1]), at + 1)
+}
+
+proof fn cut_is_at_most_top(old_words: [Int], new_words: [Int], to: [Int], phrase: Phrase) {
+  require aligns_all(old_words, new_words, to) and cuts(to, phrase)
+  claim reach(to[..phrase.first]) <= new_words.size
+  claim points(to) <= top_around(
+    old_words,
+    new_words,
+    phrase,
+    reach(to[..phrase.first]),
+    reach(to[..phrase.first]),
+    false,
+  )
+
+  at = reach(to[..phrase.first])
+  points_around(to, phrase, new_words.size, 0)
+  splits(old_words, new_words, to, phrase, at, at)
+  at_most_top(old_words, new_words, to[..phrase.first], at, false)
+  at_most_top(
+    old_words.reversed(),
+    new_words.reversed(),
+    back_of(to, phrase, new_words.size),
+    new_words.size - at,
+    false,
+  )
+}
+
+proof fn kept_is_at_most_top(
+  old_words: [Int],
+  new_words: [Int],
+  to: [Int],
+  phrase: Phrase,
+  place: Phrase,
+) {
+  require aligns_all(old_words, new_words, to)
+    and keeps(to, phrase, place.first)
+    and place.end - place.first == phrase.end - phrase.first
+  claim is_spelled_at(old_words, new_words, phrase, place)
+  claim points(to)
+    <= top_around(old_words, new_words, phrase, place.first, place.end, true)
+      + 2 * phrase.size()
+      - 1
+
+  prove to[phrase.first] == place.first and to[phrase.end - 1] == place.end - 1
+  prove every index in 0..phrase.size() { to[phrase.first + index] == place.first + index }
+
+  points_around(to, phrase, new_words.size, place.first)
+  splits(old_words, new_words, to, phrase, place.first, place.end)
+  at_most_top(old_words, new_words, to[..phrase.first], place.first, true)
+  at_most_top(
+    old_words.reversed(),
+    new_words.reversed(),
+    back_of(to, phrase, new_words.size),
+    new_words.size - place.end,
+    true,
+  )
+}
+
+spec fn is_spelled_at(old_words: [Int], new_words: [Int], phrase: Phrase, place: Phrase) -> Bool {
+  phrase.end <= old_words.size
+    and place.end <= new_words.size
+    and place.end - place.first == phrase.end - phrase.first
+    and every index in 0..phrase.size() {
+      new_words[place.first + index] == old_words[phrase.first + index]
+    }
+}
+
+// An alignment that cuts the phrase at this new position, and scores what the rows give.
+spec fn traced_cut(old_words: [Int], new_words: [Int], phrase: Phrase, at: Int) -> [Int] {
+  opaque
+
+  require phrase.end <= old_words.size and 0 <= at <= new_words.size
+  claim aligns_all(old_words, new_words, result) and cuts(result, phrase)
+  claim points(result) >= top_around(old_words, new_words, phrase, at, at, false)
+
+  head = traced(old_words, new_words, phrase.first, at, false)
+  middle = range_list(0, phrase.size()).map(_ => -1)
+  back = traced(
+    old_words.reversed(),
+    new_words.reversed(),
+    old_words.size - phrase.end,
+    new_words.size - at,
+    false,
+  )
+  to = head + middle + mirrored(back, new_words.size)
+  proof joins(old_words, new_words, head, middle, back, phrase, at, at)
+  prove cuts(to, phrase)
+  proof points_around(to, phrase, new_words.size, 0)
+  to
+}
+
+// An alignment that keeps the phrase at this place, and scores what the rows give.
+spec fn traced_kept(old_words: [Int], new_words: [Int], phrase: Phrase, place: Phrase) -> [Int] {
+  opaque
+
+  require is_spelled_at(old_words, new_words, phrase, place)
+  claim aligns_all(old_words, new_words, result) and keeps(result, phrase, place.first)
+  claim points(result)
+    >= top_around(old_words, new_words, phrase, place.first, place.end, true)
+      + 2 * phrase.size()
+      - 1
+
+  head = traced(old_words, new_words, phrase.first, place.first, true)
+  middle = range_list(place.first, place.end)
+  back = traced(
+    old_words.reversed(),
+    new_words.reversed(),
+    old_words.size - phrase.end,
+    new_words.size - place.end,
+    true,
+  )
+  to = head + middle + mirrored(back, new_words.size)
+  proof joins(old_words, new_words, head, middle, back, phrase, place.first, place.end)
+  prove keeps(to, phrase, place.first)
+  proof points_around(to, phrase, new_words.size, place.first)
+  to
+}
+
+// ## From the rows to the scores
+
+spec fn Row.has_size(self, size: Int) -> Bool {
+  size > 0 and @apart.size == size and @joined.size == size
+}
+
+spec fn Scores.are_between(self, before: Row, phrase: Phrase, after: Row) -> Bool {
+  new_size = before.apart.size - 1
+  before.has_size(new_size + 1)
+    and after.has_size(new_size + 1)
+    and (every at in 0..=new_size {
+      @if_cut >= Int(before.apart[at]) + Int(after.apart[new_size - at])
+    })
+    and (any at in 0..=new_size {
+      @if_cut == Int(before.apart[at]) + Int(after.apart[new_size - at])
+    })
+    and @if_at.size == max(new_size - phrase.size() + 1, 0)
+    and every at, score in @if_at {
+      score
+        == Int(before.joined[at])
+          + 2 * phrase.size()
+          - 1
+          + Int(after.joined[new_size - phrase.size() - at])
+    }
+}
+
+proof fn cut_score_is_true(
+  old_text: Passage,
+  new_text: Passage,
+  old_words: [Int],
+  new_words: [Int],
+  phrase: Phrase,
+  if_cut: Int,
+) {
+  require are_numbered(old_text, new_text, old_words, new_words) and phrase.end <= old_words.size
+  require every at in 0..=new_words.size {
+    if_cut >= top_around(old_words, new_words, phrase, at, at, false)
+  }
+
+  require any at in 0..=new_words.size {
+    if_cut == top_around(old_words, new_words, phrase, at, at, false)
+  }
+
+  claim (if_cut >= best_score(old_words, new_words)) == may_be_cut(old_text, new_text, phrase)
+
+  prove every to: List<Int> {
+    if is_best(old_text, new_text, to) and cuts(to, phrase) {
+      if_cut >= best_score(old_words, new_words)
+    }
+  } by {
+    best_has_top_score(old_text, new_text, old_words, new_words, to)
+    cut_is_at_most_top(old_words, new_words, to, phrase)
+  }
+
+  prove every at in 0..=new_words.size {
+    if top_around(old_words, new_words, phrase, at, at, false) >= best_score(old_words, new_words) {
+      may_be_cut(old_text, new_text, phrase)
+    }
+  } by {
+    to = traced_cut(old_words, new_words, phrase, at)
+    best_has_top_score(old_text, new_text, old_words, new_words, to)
+    prove is_best(old_text, new_text, to) and cuts(to, phrase)
+  }
+}
+
+proof fn place_score_is_true(
+  old_text: Passage,
+  new_text: Passage,
+  old_words: [Int],
+  new_words: [Int],
+  phrase: Phrase,
+  place: Phrase,
+) {
+  require are_numbered(old_text, new_text, old_words, new_words) and phrase.end <= old_words.size
+  claim fits(old_text, new_text, phrase, place)
+    == (new_text.has_at(place, old_text, phrase)
+      and top_around(old_words, new_words, phrase, place.first, place.end, true)
+          + 2 * phrase.size()
+          - 1
+        >= best_score(old_words, new_words))
+
+  is_top = top_around(old_words, new_words, phrase, place.first, place.end, true)
+      + 2 * phrase.size()
+      - 1
+    >= best_score(old_words, new_words)
+  prove new_text.has_at(place, old_text, phrase)
+    == is_spelled_at(old_words, new_words, phrase, place)
+  prove every to: List<Int> {
+    if place.size() == phrase.size()
+        and is_best(old_text, new_text, to)
+        and keeps(to, phrase, place.first) {
+      is_top and is_spelled_at(old_words, new_words, phrase, place)
+    }
+  } by {
+    best_has_top_score(old_text, new_text, old_words, new_words, to)
+    kept_is_at_most_top(old_words, new_words, to, phrase, place)
+  }
+
+  if is_top and is_spelled_at(old_words, new_words, phrase, place) {
+    to = traced_kept(old_words, new_words, phrase, place)
+    best_has_top_score(old_text, new_text, old_words, new_words, to)
+    prove is_best(old_text, new_text, to) and keeps(to, phrase, place.first)
+  }
+}
+
+proof fn rows_give_true_scores(
+  aligner: Aligner,
+  before: Row,
+  phrase: Phrase,
+  after: Row,
+  scores: Scores,
+) {
+  require phrase.end <= aligner.old_words.size and scores.are_between(before, phrase, after)
+  require before.is_for(aligner.old_words, aligner.new_words, phrase.first)
+  require after.is_for(
+    aligner.old_words.reversed(),
+    aligner.new_words.reversed(),
+    aligner.old_words.size - phrase.end,
+  )
+  require scores.best == best_score(aligner.old_words, aligner.new_words)
+  claim scores.are_true(aligner.old_text, aligner.new_text, phrase)
+
+  old_words = aligner.old_words
+  new_words = aligner.new_words
+  prove every at in 0..=new_words.size {
+    top_around(old_words, new_words, phrase, at, at, false)
+      == Int(before.apart[at]) + Int(after.apart[new_words.size - at])
+  }
+
+  cut_score_is_true(aligner.old_text, aligner.new_text, old_words, new_words, phrase, scores.if_cut)
+  prove every place: Phrase {
+    fits(aligner.old_text, aligner.new_text, phrase, place)
+      == (aligner.new_text.has_at(place, aligner.old_text, phrase)
+        and scores.if_at.get(place.first) is some(score)
+        and score >= scores.best)
+  } by {
+    place_score_is_true(aligner.old_text, aligner.new_text, old_words, new_words, phrase, place)
+  }
 }
