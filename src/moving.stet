@@ -25,12 +25,37 @@ pub spec fn keeps_words(old_text: Passage, span: Span, new_text: Passage, move: 
   if move is :moved(to) { new_text.words_under(to) == old_text.words_under(span) } else { true }
 }
 
+// Says that the best alignments keep the phrase together here and nowhere else, and none cuts it.
+spec fn is_only_fit(old_text: Passage, phrase: Phrase, new_text: Passage, place: Phrase) -> Bool {
+  not alignment.may_be_cut(old_text, new_text, phrase)
+    and alignment.fits(old_text, new_text, phrase, place)
+    and every other: Phrase {
+      other == place or not alignment.fits(old_text, new_text, phrase, other)
+    }
+}
+
+// A highlight moves to the only place that fits it, and is set aside just if there's no such place.
+pub spec fn never_guesses(old_text: Passage, span: Span, new_text: Passage, move: Move) -> Bool {
+  if old_text.phrase_at(span) is some(phrase) {
+    match move {
+      :moved(to) => any place: Phrase {
+        new_text.covers_exactly(to, place) and is_only_fit(old_text, phrase, new_text, place)
+      }
+      :set_aside(_, _) => every place: Phrase { not is_only_fit(old_text, phrase, new_text, place) }
+    }
+  } else {
+    move is :set_aside(_, _)
+  }
+}
+
 // Returns what happens to each of the old text's highlights.
 pub fn move_all(old_text: Passage, spans: [Span], new_text: Passage) -> List<Move> {
   claim result.size == spans.size
   claim every index, span in spans { keeps_words(old_text, span, new_text, result[index]) }
+  claim every index, span in spans { never_guesses(old_text, span, new_text, result[index]) }
 
   if old_text == new_text {
+    proof alignment.same_text_fits_in_place(old_text)
     return spans.map(span => {
       if old_text.phrase_at(span) is none { :set_aside(:no_words, []) } else { :moved(span) }
     })
@@ -40,6 +65,7 @@ pub fn move_all(old_text: Passage, spans: [Span], new_text: Passage) -> List<Mov
   var moves = List<Move>()
   while moves.size < spans.size {
     invariant every index, move in moves { keeps_words(old_text, spans[index], new_text, move) }
+    invariant every index, move in moves { never_guesses(old_text, spans[index], new_text, move) }
 
     batch = spans[moves.size..].first_items(batch_size)
     scores = aligner.score(batch.filter_map(span => old_text.phrase_at(span)))
@@ -50,7 +76,12 @@ pub fn move_all(old_text: Passage, spans: [Span], new_text: Passage) -> List<Mov
 }
 
 fn move_one(old_text: Passage, span: Span, new_text: Passage, scores: Map<Phrase, Scores>) -> Move {
+  proved require if old_text.phrase_at(span) is some(phrase) {
+    scores.get(phrase) is some(found) and found.are_true(old_text, new_text, phrase)
+  }
+
   claim keeps_words(old_text, span, new_text, result)
+  claim never_guesses(old_text, span, new_text, result)
 
   // A highlight moves only to a place that scores more than every other that has its words.
   claim if result is :moved(to) and old_text.phrase_at(span) is some(phrase) {
@@ -87,6 +118,20 @@ fn choose(places: [Phrase], scores: Scores) -> Choice {
   claim if places.count(place => scores.if_at[place.first] >= scores.best) == 1
       and scores.if_cut < scores.best {
     result is :only(_)
+  }
+
+  // A choice is made just if one place scores as much as the best alignment, and cutting doesn't.
+  claim if result is :only(chosen) {
+    scores.if_cut < scores.best and every place in places {
+      (scores.if_at[place.first] >= scores.best) == (place == chosen)
+    }
+  }
+
+  claim if result is :unsure(_, _) and scores.if_cut < scores.best {
+    every index, place in places {
+      scores.if_at[place.first] < scores.best
+        or any at, other in places { at != index and scores.if_at[other.first] >= scores.best }
+    }
   }
 
   if places.is_empty() { return :unsure(:changed, []) }

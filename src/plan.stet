@@ -102,7 +102,7 @@ pub fn Plan.new(debater: Str, marked: MarkedCard, current: Quotation) -> Plan {
   claim result.is_based_on(current)
   claim result.accounts_for(debater, marked, current)
 
-  // The highlights that move are the ones that `move_all` moves, and go where it says.
+  // The highlights that move are the ones that `moves_for` moves, and go where it says.
   claim moves_for(marked, current.passage).size == marked.highlights.size
   claim every index, move in moves_for(marked, current.passage) {
     result.moved.get(marked.highlights[index].id) == move.destination()
@@ -168,6 +168,12 @@ pub fn Plan.new(debater: Str, marked: MarkedCard, current: Quotation) -> Plan {
 }
 
 fn moves_for(marked: MarkedCard, current: Passage) -> List<Move> {
+  claim result.size == marked.highlights.size
+  claim every index, highlight in marked.highlights {
+    moving.keeps_words(Passage(marked.text), highlight.span(), current, result[index])
+      and moving.never_guesses(Passage(marked.text), highlight.span(), current, result[index])
+  }
+
   spans = marked.highlights.map(highlight => highlight.span())
   moving.move_all(Passage(marked.text), spans, current)
 }

@@ -158,6 +158,10 @@ pub fn Passage.find_all(self, other: Passage, phrase: Phrase) -> List<Phrase> {
     if @has_at(place, other, phrase) { result.has(place) }
   }
 
+  claim every index, place in result {
+    every earlier in 0..index { result[earlier].first < place.first }
+  }
+
   var places = List<Phrase>()
   for first in 0..=@words.size - phrase.size() {
     place = Phrase { first, end: first + phrase.size() }

@@ -579,3 +579,72 @@ proof fn rows_give_true_scores(
     place_score_is_true(aligner.old_text, aligner.new_text, old_words, new_words, phrase, place)
   }
 }
+
+// ## An unchanged text
+
+// Only an alignment that keeps every word beside the one before has all the points.
+proof fn most_points(to: [Int]) {
+  require to.size > 0
+  claim points(to) <= 2 * to.size - 1
+  claim if points(to) == 2 * to.size - 1 {
+    to[0] >= 0 and every index, at in to { at == to[0] + index }
+  }
+
+  if to.size > 1 { most_points(to[..to.size - 1]) }
+}
+
+pub proof fn same_text_fits_in_place(text: Passage) {
+  claim every phrase: Phrase {
+    if phrase.end <= text.words.size {
+      not may_be_cut(text, text, phrase)
+        and fits(text, text, phrase, phrase)
+        and every place: Phrase { place == phrase or not fits(text, text, phrase, place) }
+    }
+  }
+
+  if text.words.size > 0 {
+    same = range_list(0, text.words.size)
+    points_of_run(same, 0)
+    prove is_alignment(text, text, same)
+    prove every to: List<Int> {
+      if is_alignment(text, text, to) { points(to) <= points(same) }
+    } by {
+      most_points(to)
+    }
+
+    prove is_best(text, text, same)
+    prove every to: List<Int> {
+      if is_best(text, text, to) {
+        every index, at in to { at == index }
+      }
+    } by {
+      most_points(to)
+      prove points(to) >= points(same)
+      prove to[to.size - 1] < text.words.size
+    }
+
+    prove every phrase: Phrase {
+      if phrase.end <= text.words.size { keeps(same, phrase, phrase.first) }
+    }
+
+    prove every phrase: Phrase { not may_be_cut(text, text, phrase) } by {
+      prove every to: List<Int> {
+        if is_best(text, text, to) { not cuts(to, phrase) }
+      } by {
+        prove phrase.end > to.size or to[phrase.first] == phrase.first
+      }
+    }
+
+    prove every phrase: Phrase {
+      every place: Phrase { place == phrase or not fits(text, text, phrase, place) }
+    } by {
+      prove every to: List<Int> {
+        if is_best(text, text, to) and keeps(to, phrase, place.first) {
+          place.first == phrase.first
+        }
+      } by {
+        prove to[phrase.first] == phrase.first
+      }
+    }
+  }
+}
