@@ -94,8 +94,15 @@ pub fn Passage.new(text: Str) -> Passage {
   var words = List<Word>(), start: Size = 0
   for at in 0..=chars.size {
     invariant start <= at
+    invariant every word in words { word.span.end < start }
+    invariant every word in words {
+      every inside in word.span.start..word.span.end {
+        inside < chars.size and is_in_word(chars, inside)
+      }
+    }
+
     invariant every done in 0..min(start, chars.size) {
-      is_in_word(chars, done) == any word in words { word.span.has(done) }
+      not is_in_word(chars, done) or any word in words { word.span.has(done) }
     }
 
     invariant every inside in start..at { is_in_word(chars, inside) }
@@ -103,6 +110,7 @@ pub fn Passage.new(text: Str) -> Passage {
     if at < chars.size and is_in_word(chars, at) { continue }
     if start < at {
       words.push(Word { span: Span { start, end: at }, letters: copy chars[start..at] })
+      prove every inside in start..at { words[words.size - 1].span.has(inside) }
     }
 
     start = at + 1
