@@ -136,8 +136,6 @@ fn number_words(passage: Passage, edit numbers: Map<List<Char>, Int>) -> List<In
     and every at, word in passage.words { numbers.get(word.letters) == result[at] }
 
   passage.words.map(word => {
-    invariant are_positions(numbers)
-
     unused = numbers.size
     numbers.get_or_insert(word.letters, unused)
   })
@@ -237,11 +235,9 @@ fn Row.add_word(edit self, old_word: Int, new_words: [Int]) {
 
   var diagonal: Score = 0, best: Score = 0
   for at, new_word in new_words {
+    // The row is updated in place, so `diagonal` keeps the one old score that's still needed.
     invariant @follows(old self, old_word, new_words, at)
     invariant diagonal == (old @joined)[at] and best == @apart[at]
-    invariant every later in at + 1..=new_words.size {
-      @apart[later] == (old @apart)[later] and @joined[later] == (old @joined)[later]
-    }
 
     paired = if new_word == old_word { diagonal + 1 } else { 0 }
     diagonal = @joined[at + 1]

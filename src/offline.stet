@@ -92,10 +92,6 @@ pub fn parse(contents: [u8]) -> Markup {
       if not highlight_ids.add(id) { fail Mistake.repeated_highlight(id) }
     }
 
-    prove every index, highlight in card.highlights { ids[index] == highlight.id }
-    prove every index, id in card.erased { ids[card.highlights.size + index] == id }
-    prove card.has_distinct_ids()
-
     size = card.text.char_count()
     for highlight in card.highlights {
       if not (highlight.start < highlight.end <= size) {

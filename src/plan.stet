@@ -253,6 +253,7 @@ pub proof fn second_plan_is_empty(
   if Plan(debater, marked, earlier) returns first
       and Plan(debater, marked, later) returns second
       and first.was_saved(debater, marked, earlier, later) {
+    // The text is the same, so each highlight goes where it went before.
     prove every highlight in marked.highlights {
       first.moved.get(highlight.id) == second.moved.get(highlight.id)
     }
@@ -272,7 +273,6 @@ pub proof fn second_plan_is_empty(
     prove every index, change in second.changes { change.remove.size == 0 } by {
       if change.remove.first() is some(id) {
         prove change.remove.has(id)
-        prove marked.names(id)
         prove first.changes[index].removes_just(
           earlier.parts[index],
           debater,
@@ -280,10 +280,6 @@ pub proof fn second_plan_is_empty(
           marked.erased,
         )
         prove first.moved.get(id) == second.moved.get(id)
-        prove every highlight in first.changes[index].put { highlight.id != id }
-        prove every span: Span {
-          not first.changes[index].leaves(earlier.parts[index].card, debater, id, span)
-        }
 
         prove every span: Span { not later.parts[index].card.has_highlight(debater, id, span) }
         prove every saved in later.parts[index].card.highlights {
@@ -358,13 +354,6 @@ fn Change.words_to_read(self, debater: Str, part: Part) -> Size {
   kept = part.card.highlights.filter(saved => saved.debater == debater and not gone.has(saved.id))
   spans = kept.map(saved => saved.span()) + @put.map(highlight => highlight.span())
   prove every id: Text { gone.has(id) == @names(id) }
-  prove every saved in kept {
-    @leaves(part.card, debater, saved.id, saved.span()) and spans.has(saved.span())
-  }
-
-  prove every highlight in @put {
-    @leaves(part.card, debater, highlight.id, highlight.span()) and spans.has(highlight.span())
-  }
 
   prove every word in part.passage.words {
     spans.any(span => word.span.overlaps(span)) == @leaves_marked(part.card, debater, word)

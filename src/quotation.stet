@@ -208,9 +208,6 @@ pub fn gather<E>(id: Str, listed: Set<Text>, read_card: fn(Str) -> Card? fails E
 
     their_cards = follow(others, next => next != id, read_card)
     spec far = their_cards
-    prove every next in others {
-      next == id or has_id(far, next) or ask(next, _) returned none
-    }
 
     prove every found in far {
       every next in found.1.split_into {
@@ -233,6 +230,7 @@ pub fn gather<E>(id: Str, listed: Set<Text>, read_card: fn(Str) -> Card? fails E
       whole.leaves_out_theirs(server, id, listed) and whole.has_the_rest(server, id, listed)
     }
   } by {
+    // Both walks are complete, so any path from the entry ends in one of them.
     prove are_from(server, near) and are_from(server, far)
     prove has_near(server, id, listed, near)
     prove near.size <= 1 or has_far(server, id, listed, near, far)

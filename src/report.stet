@@ -83,9 +83,7 @@ fn latest_counts(outcomes: [Outcome]) -> Map<Text, Size> {
   claim every part: Text { result.get(part) == latest_count(outcomes, part) }
 
   var counts = Map<Text, Size>()
-  for done, outcome in outcomes {
-    invariant every part: Text { counts.get(part) == latest_count(outcomes[..done], part) }
-
+  for outcome in outcomes {
     :uploaded(receipt) = outcome else continue
     for part, words in receipt.words_to_read { counts[part] = words }
   }

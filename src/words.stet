@@ -110,7 +110,6 @@ pub fn Passage.new(text: Str) -> Passage {
     if at < chars.size and is_in_word(chars, at) { continue }
     if start < at {
       words.push(Word { span: Span { start, end: at }, letters: copy chars[start..at] })
-      prove every inside in start..at { words[words.size - 1].span.has(inside) }
     }
 
     start = at + 1

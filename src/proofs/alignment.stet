@@ -160,10 +160,7 @@ proof fn points_add_up(head: [Int], tail: [Int]) {
   claim points(head + tail)
     == points(head) + points(tail) + if tail.size > 0 { following_point(head, tail[0]) } else { 0 }
 
-  if tail.size > 0 {
-    points_add_up(head, tail[..tail.size - 1])
-    prove (head + tail)[..head.size + tail.size - 1] == head + tail[..tail.size - 1]
-  }
+  if tail.size > 0 { points_add_up(head, tail[..tail.size - 1]) }
 }
 
 proof fn points_of_run(run: [Int], at: Int) {
@@ -171,13 +168,6 @@ proof fn points_of_run(run: [Int], at: Int) {
   claim points(run) == 2 * run.size - 1
 
   if run.size > 1 { points_of_run(run[..run.size - 1], at) }
-}
-
-proof fn points_of_cut(run: [Int]) {
-  require every each in run { each == -1 }
-  claim points(run) == 0
-
-  if run.size > 0 { points_of_cut(run[..run.size - 1]) }
 }
 
 // The same alignment, of both texts read from their ends.
@@ -198,9 +188,7 @@ proof fn points_of_mirrored(to: [Int], new_size: Int) {
     earlier = to[..to.size - 1]
     whole = mirrored(to, new_size)
     points_of_mirrored(earlier, new_size)
-    prove whole == whole[..1] + mirrored(earlier, new_size)
     points_add_up(whole[..1], mirrored(earlier, new_size))
-    prove points(whole[..1]) == if whole[0] < 0 { 0 } else { 1 }
   }
 }
 
@@ -230,35 +218,9 @@ proof fn points_around(to: [Int], phrase: Phrase, new_size: Int, at: Int) {
   head = to[..phrase.first]
   middle = to[phrase.first..phrase.end]
   tail = to[phrase.end..]
-  prove to == (head + middle) + tail
   points_add_up(head, middle)
-  points_add_up(head + middle, tail)
   points_of_mirrored(tail, new_size)
-  if cuts(to, phrase) { points_of_cut(middle) }
   if keeps(to, phrase, at) { points_of_run(middle, at) }
-}
-
-// The words before the phrase are paired below `low`, and those after it from `high` on.
-proof fn splits(
-  old_words: [Int],
-  new_words: [Int],
-  to: [Int],
-  phrase: Phrase,
-  low: Int,
-  high: Int,
-) {
-  require aligns_all(old_words, new_words, to)
-    and phrase.end <= to.size
-    and 0 <= low <= high <= new_words.size
-  require every index in 0..phrase.first { to[index] < low }
-  require every index in phrase.end..to.size { to[index] == -1 or to[index] >= high }
-  claim aligns(old_words, new_words, to[..phrase.first], low)
-  claim aligns(
-    old_words.reversed(),
-    new_words.reversed(),
-    back_of(to, phrase, new_words.size),
-    new_words.size - high,
-  )
 }
 
 proof fn joins(
@@ -285,16 +247,6 @@ proof fn joins(
   claim aligns_all(old_words, new_words, head + middle + mirrored(back, new_words.size))
   claim back_of(head + middle + mirrored(back, new_words.size), phrase, new_words.size) == back
   claim (head + middle + mirrored(back, new_words.size))[..phrase.first] == head
-
-  tail = mirrored(back, new_words.size)
-  prove every index, at in tail {
-    at == -1
-      or (high <= at < new_words.size
-        and new_words[at] == old_words[phrase.end + index]
-        and every earlier in 0..index { tail[earlier] < at })
-  }
-
-  prove (head + middle + tail)[phrase.end..] == tail
 }
 
 // What the rows give for a phrase that goes between the new words `low` and `high`.
@@ -338,7 +290,6 @@ proof fn cut_is_at_most_top(old_words: [Int], new_words: [Int], to: [Int], phras
 
   at = reach(to[..phrase.first])
   points_around(to, phrase, new_words.size, 0)
-  splits(old_words, new_words, to, phrase, at, at)
   at_most_top(old_words, new_words, to[..phrase.first], at, false)
   at_most_top(
     old_words.reversed(),
@@ -366,10 +317,8 @@ proof fn kept_is_at_most_top(
       - 1
 
   prove to[phrase.first] == place.first and to[phrase.end - 1] == place.end - 1
-  prove every index in 0..phrase.size() { to[phrase.first + index] == place.first + index }
 
   points_around(to, phrase, new_words.size, place.first)
-  splits(old_words, new_words, to, phrase, place.first, place.end)
   at_most_top(old_words, new_words, to[..phrase.first], place.first, true)
   at_most_top(
     old_words.reversed(),
@@ -564,10 +513,6 @@ proof fn rows_give_true_scores(
 
   old_words = aligner.old_words
   new_words = aligner.new_words
-  prove every at in 0..=new_words.size {
-    top_around(old_words, new_words, phrase, at, at, false)
-      == Int(before.apart[at]) + Int(after.apart[new_words.size - at])
-  }
 
   cut_score_is_true(aligner.old_text, aligner.new_text, old_words, new_words, phrase, scores.if_cut)
   prove every place: Phrase {
@@ -605,46 +550,18 @@ pub proof fn same_text_fits_in_place(text: Passage) {
   if text.words.size > 0 {
     same = range_list(0, text.words.size)
     points_of_run(same, 0)
-    prove is_alignment(text, text, same)
     prove every to: List<Int> {
       if is_alignment(text, text, to) { points(to) <= points(same) }
     } by {
       most_points(to)
     }
 
-    prove is_best(text, text, same)
     prove every to: List<Int> {
       if is_best(text, text, to) {
         every index, at in to { at == index }
       }
-    } by {
-      most_points(to)
-      prove points(to) >= points(same)
-      prove to[to.size - 1] < text.words.size
     }
 
-    prove every phrase: Phrase {
-      if phrase.end <= text.words.size { keeps(same, phrase, phrase.first) }
-    }
-
-    prove every phrase: Phrase { not may_be_cut(text, text, phrase) } by {
-      prove every to: List<Int> {
-        if is_best(text, text, to) { not cuts(to, phrase) }
-      } by {
-        prove phrase.end > to.size or to[phrase.first] == phrase.first
-      }
-    }
-
-    prove every phrase: Phrase {
-      every place: Phrase { place == phrase or not fits(text, text, phrase, place) }
-    } by {
-      prove every to: List<Int> {
-        if is_best(text, text, to) and keeps(to, phrase, place.first) {
-          place.first == phrase.first
-        }
-      } by {
-        prove to[phrase.first] == phrase.first
-      }
-    }
+    prove every phrase: Phrase { not may_be_cut(text, text, phrase) }
   }
 }

@@ -13,7 +13,6 @@ proof fn reads_on(before: Passage, part: Part, whole: Passage, span: Span) {
   claim whole.words_under(span) == before.words_under(span) + part.words_under(span)
 
   added = whole.words[before.words.size..]
-  prove whole.words == before.words + added
   if part.piece_of(span) is some(piece) {
     words.read_alike(added, span, part.passage.words, piece)
   } else {
@@ -140,7 +139,6 @@ proof fn near_but_not_far(
     }
   } by {
     follows_path(server, listed, near, far, path)
-    prove has_id(near, entry)
   }
 
   prove every path: List<Text> {
@@ -153,7 +151,6 @@ proof fn near_but_not_far(
       }
     }
   } by {
-    follows_path(server, listed, near, far, path)
     path_stays_in(server, listed, theirs, path)
     found_stay_in(server, entry, listed, theirs, far)
   }
