@@ -169,6 +169,15 @@ test "a file with a mistake in it is refused before any call" {
   })
 }
 
+test "a wrong command line or setting is refused before any call" {
+  with_server(() => {
+    since = checkpoint()
+    run = run_command(each("", "ana.json cy.json", "EVIDENCE_URL= ana.json"))
+    expect run.exit_code == 2 and run.stdout.is_empty() and not run.stderr.is_empty()
+    expect since.outgoing_calls("GET").is_empty()
+  })
+}
+
 // ## The report
 
 test "the report has each speech's time, counting what the debater marked earlier" {
@@ -213,6 +222,15 @@ test "the report shows each highlight that was set aside, and each card that's g
 
         """,
     }
+  })
+}
+
+test "the report counts every highlight of a card that it couldn't place" {
+  with_server(() => {
+    card = entry(each("crops", "gone"), "[Seas] [will] [rise].", ["h1", "h2", "h3"])
+    run = upload_entries([card], [offline.Speech { name: "1AC", cards: [card.id] }])
+    expect run.exit_code == 1 and run.stdout.starts_with("Saved 0 of 3 highlights.\n")
+    expect run.stdout.contains(", with 3 highlights still to place\n")
   })
 }
 
@@ -278,8 +296,43 @@ test "a card that keeps changing is given up on, with nothing saved" {
       Peers.race("seas", "seas will rise {round} and cities flood.")
     }
 
-    expect run_command("ana.json").exit_code == 3
+    run = run_command("ana.json")
+    expect run.exit_code == 3
+    expect run.stdout.ends_with("  seas: not uploaded, as teammates kept changing it\n")
     expect marked("seas", "ana").is_empty() and marked("crops", "ana") == ["Crops fail"]
+  })
+}
+
+test "a save is still made on the fifth try" {
+  with_server(() => {
+    for round in 0..4 {
+      Peers.race("seas", "seas will rise {round} and cities flood.")
+    }
+
+    expect run_command("ana.json").exit_code == 0
+    expect_all_uploaded()
+  })
+}
+
+test "a save that's put off for a minute is tried again, after that long" {
+  with_server(() => {
+    headers: List<(Text, Text)> = [("retry-after", "60")]
+    set_peer_behavior("evidence", Behavior { path: "/highlights", response: :status(429), headers })
+    since = checkpoint()
+    started = Clock.now()
+    expect run_command("ana.json").exit_code == 3
+    expect since.outgoing_calls("POST").size == 10 and Clock.now() - started >= 8m
+  })
+}
+
+// A tournament's wi-fi often sends every request to its sign-in page.
+test "a save that's redirected to a page that loads isn't taken as saved" {
+  with_server(() => {
+    response = scenarios.PeerResponse.status(each(301, 302, 303, 307))
+    headers: List<(Text, Text)> = [("location", "/cards/crops")]
+    set_peer_behavior("evidence", Behavior { path: "/highlights", response, headers })
+    run = run_command("ana.json")
+    expect run.exit_code == 3 and run.stdout.starts_with("Saved 0 of 3 highlights.\n")
   })
 }
 
@@ -319,9 +372,25 @@ test "the upload stops once the server hasn't answered for three cards in a row"
     write_five_cards()
     set_peer("evidence", each(:stall, :drop))
     since = checkpoint()
-    expect run_command("five.json").exit_code == 3
+    run = run_command("five.json")
+    expect run.exit_code == 3
+    expect run.stdout.ends_with("  c4: not tried, as the server had stopped answering\n")
     expect not since.outgoing_calls("GET /cards/c2").is_empty()
     expect since.outgoing_calls("GET /cards/c3").is_empty()
+  })
+}
+
+test "the upload goes on past any number of cards that are gone, or unanswered now and then" {
+  with_server(() => {
+    ids: List<offline.Name> = ["gone1", "gone2", "gone3", "slow1", "slow2", "gone4", "slow3"]
+    for n in 1..=3 {
+      set_peer_behavior("evidence", Behavior { path: "/cards/slow{n}", response: :stall })
+    }
+
+    cards = ids.map(id => entry(id, "Seas rise.")) + [entry("crops", "[Crops fail].", ["h1"])]
+    run = upload_entries(cards, [])
+    expect run.exit_code == 3 and run.stdout.count(": not uploaded (") == 3
+    expect marked("crops", "ana") == ["Crops fail"]
   })
 }
 
@@ -667,6 +736,13 @@ fn Season.words_to_read(self, entry: Id) -> Int {
   @parts(entry).sum(card => Set.of(@marks_after(card).map(mark => mark.start)).size)
 }
 
+// The highlights whose words are on a card that isn't one of the entry's parts.
+fn Season.set_aside(self, entry: Id) -> List<offline.Name> {
+  @reach(entry)
+    .filter(card => @habits[Int(entry)].actions[Int(card)] is :mark and not @parts(entry).has(card))
+    .map(card => highlight_id(card, entry))
+}
+
 fn expect_upload_as_modeled(season: Season) {
   with_server(() => {
     for card in Id.all {
@@ -686,6 +762,14 @@ fn expect_upload_as_modeled(season: Season) {
       expect Peers.cards[card.name].highlights.sorted_by(mark => mark.id[..])
         == season.marks_after(card).sorted_by(mark => mark.id[..])
     }
+
+    reviews =
+      listed.flat_map(id => season.set_aside(id).map(each => "{id.name}, highlight {each}: "))
+    total = cards.sum(card => card.highlights.size)
+    expect first.exit_code == if reviews.is_empty() { 0 } else { 1 }
+    expect first.stdout.starts_with("Saved {total - reviews.size} of {total} highlight")
+    expect first.stdout.count(", highlight ") == reviews.size
+    expect reviews.all(review => first.stdout.contains(review))
 
     for (name, ids) in speeches {
       words = ids.sum(id => season.words_to_read(id))

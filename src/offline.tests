@@ -35,3 +35,10 @@ test "a misspelled field, or a value that's out of range, is refused" {
   (right, wrong) = each(("highlights", "hilights"), ("240", "0"), (": 5", ": -1"), ("ana", ""))
   expect parse(sample.replace(right, wrong)) fails json.Error { .. }
 }
+
+test "each mistake says what to look for in the file" {
+  expect "{Mistake.repeated_card("seas")}" == "the card seas is listed twice"
+  expect "{Mistake.repeated_highlight("h1")}" == "the highlight id h1 is used twice"
+  expect "{Mistake.unknown_card("1AC", "war")}"
+    == "the speech 1AC reads war, which isn't in the file"
+}

@@ -14,6 +14,16 @@ test "punctuation that changes what a word says is part of it" {
   }
 }
 
+test "a mark that joins two letters is in their word, and ends it before a space" {
+  mark = each(".", ",", ":", "'", "’", "-", "‐", "‑", "–")
+  expect words_of("a{mark}b c{mark} {mark}d") == ["a{mark}b", "c", "d"]
+}
+
+test "a symbol that's read aloud is a word, or part of the one that it touches" {
+  symbol = each("$", "%", "‰", "&", "#", "@", "/", "§", "+", "€")
+  expect words_of("{symbol} {symbol}5 5{symbol}") == [symbol, "{symbol}5", "5{symbol}"]
+}
+
 test "positions count characters, and not bytes" {
   expect Passage("é 🌊 up").words.map(word => word.span.start) == [0, 2, 4]
 }
