@@ -47,6 +47,15 @@ pub spec fn Markup.has_distinct_ids(self) -> Bool {
   }
 }
 
+// Says that no highlight id is in two of the first `count` entries.
+spec fn Markup.shares_no_id(self, count: Int) -> Bool {
+  count <= @cards.size and every index in 0..count {
+    every earlier in 0..index {
+      every id: Text { not (@cards[index].names(id) and @cards[earlier].names(id)) }
+    }
+  }
+}
+
 pub Highlight is Json
 pub Markup is Json
 
@@ -71,6 +80,9 @@ pub Mistake is Shown {
 pub fn parse(contents: [u8]) -> Markup {
   claim if succeeds { result.has_distinct_ids() }
 
+  // So one entry can't undo what another saved, even on a part that they share.
+  claim if succeeds { result.shares_no_id(result.cards.size) }
+
   markup = json.decode_strict<Markup>(contents)
 
   var card_ids = Set<Text>(), highlight_ids = Set<Text>()
@@ -81,10 +93,20 @@ pub fn parse(contents: [u8]) -> Markup {
         and every earlier in 0..index { markup.cards[earlier].id != markup.cards[index].id }
     }
 
+    invariant markup.shares_no_id(done)
+    invariant every index in 0..done {
+      every id: Text { not markup.cards[index].names(id) or highlight_ids.has(id) }
+    }
+
     if not card_ids.add(card.id) { fail Mistake.repeated_card(card.id) }
 
     ids = card.highlights.map(highlight => highlight.id) + card.erased
+    spec taken = highlight_ids
+    prove every index, highlight in card.highlights { ids[index] == highlight.id }
+    prove every index, id in card.erased { ids[card.highlights.size + index] == id }
     for at, id in ids {
+      invariant every each in taken { highlight_ids.has(each) }
+      invariant every index in 0..at { not taken.has(ids[index]) }
       invariant every index in 0..at {
         highlight_ids.has(ids[index]) and every earlier in 0..index { ids[earlier] != ids[index] }
       }
