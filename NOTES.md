@@ -40,6 +40,8 @@
 - The debater's highlights on the server that the file doesn't name are kept, and count toward the
   reading time. So is the saved copy of one that's now set aside.
 - The file wins over a change that the debater made online to a highlight with the same id.
+- If the server has two copies of a highlight on one card, and either is in the wrong place, it's
+  sent again.
 - A word under two highlights is counted once.
 - A speech has no time while one of its cards has failed to upload. A card that the server no longer
   has takes no time, and a missing part of a split card counts as trimmed.
@@ -48,5 +50,6 @@
 - A save is tried up to five times, each from a new reading of the card. It isn't tried again if the
   server refuses it for good, or asks for a wait of over a minute.
 - Once three cards in a row get no answer, the rest are reported as not tried.
+- A redirect isn't followed, and fails that card's upload.
 - The report shows at most five places for a highlight that was set aside.
 - A field that the file's format doesn't have is an error. One in the server's reply is ignored.
