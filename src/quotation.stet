@@ -230,10 +230,11 @@ pub fn gather<E>(id: Str, listed: Set<Text>, read_card: fn(Str) -> Card? fails E
       whole.leaves_out_theirs(server, id, listed) and whole.has_the_rest(server, id, listed)
     }
   } by {
-    // Both walks are complete, so any path from the entry ends in one of them.
     prove are_from(server, near) and are_from(server, far)
+
+    // Both walks are complete, so any path from the entry ends in one of them.
     prove has_near(server, id, listed, near)
-    prove near.size <= 1 or has_far(server, id, listed, near, far)
+      and (near.size <= 1 or has_far(server, id, listed, near, far))
     near_but_not_far(server, id, listed, near, far, whole)
   }
 

@@ -13,11 +13,7 @@ proof fn reads_on(before: Passage, part: Part, whole: Passage, span: Span) {
   claim whole.words_under(span) == before.words_under(span) + part.words_under(span)
 
   added = whole.words[before.words.size..]
-  if part.piece_of(span) is some(piece) {
-    words.read_alike(added, span, part.passage.words, piece)
-  } else {
-    filter_none(added, word => word.span.overlaps(span))
-  }
+  if part.piece_of(span) is some(piece) { words.read_alike(added, span, part.passage.words, piece) }
 }
 
 // ## Reading an entry's cards
