@@ -54,6 +54,16 @@ test "a highlight whose own words were edited is set aside" {
   expect moved("[seas rise]", "") == "changed []"
 }
 
+test "a highlight keeps its minus sign or its unit when the card is trimmed" {
+  amount = each("-$5 billion", "‑3%", "50％", "6′")
+  expect moved("In all, it was [{amount}] net.", "it was {amount} net.") == "it was [{amount}] net."
+}
+
+test "a highlight is set aside if its amount was corrected" {
+  (before, after) = each(("$5 billion", "-$5 billion"), ("6′", "6\u{2033}"), ("5%", "2·5%"))
+  expect moved("it was [{before}] net", "it was {after} net") == "changed []"
+}
+
 test "a highlight doesn't jump to the same words in another sentence" {
   expect moved("Some say [war is near]. Few think war is near.", "Few think war is near.")
     == "elsewhere [10]"
