@@ -24,6 +24,57 @@ test "a symbol that's read aloud is a word, or part of the one that it touches" 
   expect words_of("{symbol} {symbol}5 5{symbol}") == [symbol, "{symbol}5", "5{symbol}"]
 }
 
+// Lists the characters in one of Unicode's general categories.
+fn chars_in(category: Str) -> List<Char> {
+  ranges = unicode.category_ranges(category) else panic("no such category")
+  var chars = List<Char>()
+  for range in ranges.chunks(2) {
+    for code in range[0]..=range[1] { chars.push(Char.of(u32(code)) else panic("not a character")) }
+  }
+
+  chars
+}
+
+const punctuation = chars_in("P")
+const currencies = chars_in("Sc")
+const numerals = chars_in("N")
+
+// Each number picks from a list, and wraps around at its end.
+data Amount { sign: u8, country: u8, currency: u8?, numeral: u16, point: u8?, unit: u8 }
+
+fn pick<T: Copy>(choices: [T], number: Int) -> T { choices[number % choices.size] }
+
+fn Amount.written(self) -> Text {
+  var text = "{pick("-‐‑‒–−+±".char_list(), @sign)}"
+  if @currency is some(currency) {
+    text.add("{pick(["", "A", "US"], @country)}{pick(currencies, currency)}")
+  }
+
+  text.push_char(pick(numerals, @numeral))
+  if @point is some(point) { text.add("{pick(".,·٫٬".char_list(), point)}5") }
+  text + pick(["", "bn", "%", "‰", "‱", "٪", "؉", "؊", "°", "′", "\u{2033}"], @unit)
+}
+
+test "an amount is one word, with its sign, currency, decimals and unit" (amount: Amount) {
+  written = amount.written()
+  expect words_of("was {written}, or ({written}).") == ["was", written, "or", written]
+}
+
+test "a sign or a symbol is part of its amount in any of the forms that Unicode gives it" {
+  for mark in punctuation {
+    plain = unicode.nfkc("{mark}")
+    is_sign = plain is "-" | "‐" | "–"
+    if is_sign or plain.char_list().all(char => "%&#@/′".char_list().has(char)) {
+      expect words_of("a {mark}5") == ["a", "{mark}5"]
+    }
+  }
+}
+
+test "a dash before a word that isn't an amount is only punctuation" {
+  word = each("seas", "US", "CO2")
+  expect words_of("{each("-", "‐", "‑", "‒", "–")}{word} -") == [word]
+}
+
 test "positions count characters, and not bytes" {
   expect Passage("é 🌊 up").words.map(word => word.span.start) == [0, 2, 4]
 }
