@@ -32,8 +32,9 @@
 
 ## Other rules
 - Spaces and punctuation separate words, and a change to them alone doesn't disturb a highlight. But
-  an apostrophe, hyphen, period, comma or colon inside a word is part of it, and so are a number's
-  sign and symbols such as $ and %. In a script without spaces, a whole clause is one word.
+  an apostrophe, hyphen, period, raised point, comma or colon inside a word is part of it, and so are
+  symbols such as $, % and ′. A hyphen or short dash straight before a number or a currency is its
+  sign, as in -$5. In a script without spaces, a whole clause is one word.
 - A highlight on part of a word stays on the same letters, and is read as the whole word.
 - On an edited card, a highlight loses any spaces and punctuation at its two ends.
 - A highlight with no word in it is set aside.

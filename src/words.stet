@@ -205,14 +205,17 @@ pub fn Passage.count_covered(self, spans: [Span]) -> Size {
 type CharKind =
   | letter  // also a digit, or a symbol that's read aloud, such as $ or %
   | joiner  // punctuation that can be inside a word, as in "don't" or "1,500"
-  | sign    // a joiner that can also begin a number, as in "-3" or ".5"
+  | sign    // a joiner that can also begin a number, as in "-3", "-$3" or ".5"
   | separator
 
 fn kind_of(char: Char) -> CharKind {
   match char {
-    '.' | '-' | '–' => :sign
-    ',' | ':' | '\'' | '’' | '‐' | '‑' => :joiner
-    '%' | '‰' | '&' | '#' | '@' | '/' | '§' => :letter
+    '.' | '-' | '‐' | '‑' | '‒' | '–' | '︲' | '﹣' | '－' => :sign
+    ',' | ':' | '\'' | '’' | '·' | '٫' | '٬' => :joiner
+
+    // Unicode calls these punctuation, but they're read aloud.
+    '%' | '﹪' | '％' | '٪' | '‰' | '؉' | '‱' | '؊' | '′' | '\u{2033}' | '‴' | '⁗' => :letter
+    '&' | '﹠' | '＆' | '#' | '﹟' | '＃' | '@' | '﹫' | '＠' | '/' | '\u{ff0f}' | '§' => :letter
     else => if char.is_space() or is_punctuation(char) { :separator } else { :letter }
   }
 }
@@ -241,6 +244,21 @@ fn begins_number(chars: [Char], at: Size) -> Bool {
   require at < chars.size
 
   if chars.get(at - 1) == chars[at] { return false }
-  digit_at = if chars[at] != '.' and chars.get(at + 1) == '.' { at + 2 } else { at + 1 }
-  chars.get(digit_at) is some(char) and char.is_digit()
+  if chars[at] == '.' {
+    starts_with_decimals(chars[at..])
+  } else {
+    starts_with_amount(chars[at + 1..])
+  }
+}
+
+fn starts_with_decimals(chars: [Char]) -> Bool {
+  chars is ['.', digit, ..] and unicode.is_digit(digit)
+}
+
+// An amount begins with a numeral, as "3" and "½" do, or with a currency, as "$3" and "US$3" do.
+fn starts_with_amount(chars: [Char]) -> Bool {
+  starts_with_decimals(chars)
+    or (chars.first() is some(first) and unicode.category(first).label.starts_with("N"))
+    or (chars.first_where(char => char is not 'A'..='Z') is some(symbol)
+      and unicode.category(symbol) is :currency_symbol)
 }
