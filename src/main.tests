@@ -357,6 +357,17 @@ test "a save that's forbidden, or put off for an hour, isn't sent again" {
   })
 }
 
+test "a save that's stale, and put off for an hour, isn't waited for" {
+  with_server(() => {
+    headers: List<(Text, Text)> = [("retry-after", "3600")]
+    set_peer_behavior("evidence", Behavior { path: "/highlights", response: :status(409), headers })
+    since = checkpoint()
+    started = Clock.now()
+    expect run_command("ana.json").exit_code == 3
+    expect since.outgoing_calls("POST").size == 2 and Clock.now() - started < 1m
+  })
+}
+
 fn write_five_cards() {
   cards = List.filled_by(5, n => offline.MarkedCard { id: "c{n}", text: "Seas rise." })
   for card in cards { Peers.store(card.id, StoredCard { text: card.text }) }
