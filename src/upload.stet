@@ -141,7 +141,7 @@ fn upload_card(server: Server, debater: Str, marked: MarkedCard, listed: Set<Tex
           return :failed(Failure { error: e, is_in_doubt })
         }
 
-        _ = tasks.sleep(max(pause_between_saves * saves, e.wait()))
+        pause(max(pause_between_saves * saves, e.wait()))
         continue
       }
     }
@@ -149,4 +149,11 @@ fn upload_card(server: Server, debater: Str, marked: MarkedCard, listed: Set<Tex
     words_to_read = plan.words_to_read(debater, current)
     return :uploaded(Receipt { current, plan, words_to_read })
   }
+}
+
+fn pause(length: Duration) {
+  // Whatever the server asks for, the debater never waits more than a minute for the next try.
+  proved require length <= 1m
+
+  _ = tasks.sleep(length)
 }
