@@ -46,6 +46,6 @@ pub fn got_no_answer(failure: error.Error) -> Bool {
 const max_wait: Duration = 1m
 
 pub fn is_worth_retrying(failure: error.Error) -> Bool {
-  is_stale(failure)
-    or (failure.retry_advice() is :retry | :outcome_unknown and failure.wait() <= max_wait)
+  failure.wait() <= max_wait
+    and (is_stale(failure) or failure.retry_advice() is :retry | :outcome_unknown)
 }
