@@ -147,6 +147,19 @@ test "a tied highlight isn't saved, and the card's others are" {
   })
 }
 
+test "a corrected highlight isn't saved on the same words in the card's next part" {
+  with_server(() => {
+    Peers.store("wheat", StoredCard { text: "Wheat will not collapse.", split_into: ["rice"] })
+    Peers.store("rice", StoredCard { text: "Rice will collapse." })
+    run = upload_entries([entry("wheat", "Wheat [will collapse].", ["h1"])], [])
+    expect marked("wheat", "ana").is_empty() and marked("rice", "ana").is_empty()
+    expect run.exit_code == 1
+      and run.stdout.contains(
+        "wheat, highlight h1: it's as likely that its words were changed as that these are the same"
+      )
+  })
+}
+
 test "a card that can't be read doesn't stop the others" {
   with_server(() => {
     set_peer_behavior("evidence", Behavior { path: "/cards/seas", body: each("<html>", "\{}") })

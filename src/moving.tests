@@ -82,6 +82,17 @@ test "a highlight is set aside if either of two old phrases could be the one tha
   expect moved("act now, [act now]", "act now") == "perhaps_cut [0]"
 }
 
+test "a highlight is set aside if it's as likely to have been corrected where it stood" {
+  expect moved("Wheat [will collapse].", "Wheat will not collapse. Rice will collapse.")
+    == "perhaps_changed [30]"
+  expect moved("[Prices rise] fast.", "Prices rise slowly. Prices never rise fast.")
+    == "perhaps_changed [0]"
+  expect moved(
+    "Wheat [yields will collapse].",
+    "Wheat yields will grow. Rice yields will collapse.",
+  ) == "perhaps_changed [29]"
+}
+
 test "a highlight with no word in it is set aside" {
   expect moved("seas[, ]rise", each("seas, rise", "rise")) == "no_words []"
 }
