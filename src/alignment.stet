@@ -66,6 +66,18 @@ pub spec fn may_be_cut(old_text: Passage, new_text: Passage, phrase: Phrase) -> 
   any to: List<Int> { is_best(old_text, new_text, to) and cuts(to, phrase) }
 }
 
+// Says that one of the best alignments moves a word of the phrase along by this many words,
+// whatever it does with the others.
+pub spec fn may_shift(old_text: Passage, new_text: Passage, phrase: Phrase, shift: Int) -> Bool {
+  opaque
+
+  any to: List<Int> {
+    is_best(old_text, new_text, to) and any index in phrase.first..phrase.end {
+      index < to.size and to[index] >= 0 and to[index] == index + shift
+    }
+  }
+}
+
 // What the best alignment scores, for each thing that could have happened to one phrase.
 pub data Scores {
   best: Score,    // whatever happened to it

@@ -40,3 +40,8 @@ pub fn Alignment.keeps(self, first: Int, end: Int, at: Int) -> Bool {
 
   true
 }
+
+// Says whether any of those words is paired, but not where it would be if they began at `at`.
+pub fn Alignment.strays(self, first: Int, end: Int, at: Int) -> Bool {
+  @pairs.any(((i, j)) => first <= i < end and j != at + i - first)
+}

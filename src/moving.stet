@@ -25,12 +25,17 @@ pub spec fn keeps_words(old_text: Passage, span: Span, new_text: Passage, move: 
   if move is :moved(to) { new_text.words_under(to) == old_text.words_under(span) } else { true }
 }
 
-// Says that the best alignments keep the phrase together here and nowhere else, and none cuts it.
+// Says that one of the best alignments keeps the phrase together here, that none cuts it, and that
+// none puts even one of its words anywhere else.
 spec fn is_only_fit(old_text: Passage, phrase: Phrase, new_text: Passage, place: Phrase) -> Bool {
   not alignment.may_be_cut(old_text, new_text, phrase)
     and alignment.fits(old_text, new_text, phrase, place)
-    and every other: Phrase {
+    and (every other: Phrase {
       other == place or not alignment.fits(old_text, new_text, phrase, other)
+    })
+    and every shift: Int {
+      shift == place.first - phrase.first
+        or not alignment.may_shift(old_text, new_text, phrase, shift)
     }
 }
 

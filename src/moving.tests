@@ -104,7 +104,7 @@ test "highlights keep their order across batches" {
     == spans.map(span => Move.moved(Span { start: span.start + 3, end: span.end + 3 }))
 }
 
-test "a highlight moves just when the best alignments keep it in one place and none cuts it" (
+test "a highlight moves just when the best alignments have its words in one place and none cuts it" (
   old_text: model.Tokens,
   new_text: model.Tokens,
 ) {
@@ -124,7 +124,10 @@ test "a highlight moves just when the best alignments keep it in one place and n
         Passage(model.text_of(new_text)),
       )[0]
 
-      if places is [at] and not best.any(alignment => alignment.cuts(first, end)) {
+      if places is [at]
+          and not best.any(
+            alignment => alignment.cuts(first, end) or alignment.strays(first, end, at)
+          ) {
         expect outcome == :moved(Span { start: 2 * at, end: 2 * (at + end - first) - 1 })
       } else {
         expect outcome is :set_aside(doubt, _) and (doubt is :tied) == (places.size > 1)
