@@ -84,16 +84,27 @@ pub data Scores {
   if_cut: Score,  // if none of its words survived
   // if it begins at this new word; only meaningful where the words are the same
   if_at: List<Score>,
+  shifts: Set<Int>,  // how far the best alignments move each of its words that they keep
 }
 
-// Says that a score is as high as the best just where one of the best alignments does that.
+// Says that the shifts are those of the best alignments, and that a score is as high as the best
+// just where one of them does that.
 pub spec fn Scores.are_true(self, old_text: Passage, new_text: Passage, phrase: Phrase) -> Bool {
-  (@if_cut >= @best) == may_be_cut(old_text, new_text, phrase) and every place: Phrase {
-    fits(old_text, new_text, phrase, place)
-      == (new_text.has_at(place, old_text, phrase)
-        and @if_at.get(place.first) is some(score)
-        and score >= @best)
-  }
+  (every shift: Int {
+    @shifts.has(shift) == may_shift(old_text, new_text, phrase, shift)
+  })
+    and (@if_cut >= @best) == may_be_cut(old_text, new_text, phrase)
+    and every place: Phrase {
+      fits(old_text, new_text, phrase, place)
+        == (new_text.has_at(place, old_text, phrase)
+          and @if_at.get(place.first) is some(score)
+          and score >= @best)
+    }
+}
+
+// Says whether each of the phrase's words that a best alignment keeps is at this place.
+pub fn Scores.agree_on(self, phrase: Phrase, place: Phrase) -> Bool {
+  @shifts.all(shift => shift == place.first - phrase.first)
 }
 
 // Each spelling has a number, since numbers are quicker to compare.
@@ -180,7 +191,8 @@ pub fn Aligner.score(self, phrases: [Phrase]) -> Map<Phrase, Scores> {
 
     before = rows_before[phrase.first]
     after = rows_after[old_size - phrase.end]
-    scores = scores_between(before, phrase, after, best)
+    shifts = @shifts_between(before, phrase, after, best)
+    scores = scores_between(before, phrase, after, best, shifts)
     proof rows_give_true_scores(self, before, phrase, after, scores)
     scored[phrase] = scores
   }
@@ -189,9 +201,16 @@ pub fn Aligner.score(self, phrases: [Phrase]) -> Map<Phrase, Scores> {
 }
 
 // Takes the rows for the old words before the phrase, and for those after it.
-fn scores_between(before: Row, phrase: Phrase, after: Row, best: Score) -> Scores {
+fn scores_between(
+  before: Row,
+  phrase: Phrase,
+  after: Row,
+  best: Score,
+  take shifts: Set<Int>,
+) -> Scores {
   proved require before.has_size(before.apart.size) and after.has_size(before.apart.size)
   claim result.best == best and result.are_between(before, phrase, after)
+  claim identical(result.shifts, old shifts)
 
   new_size = before.apart.size - 1
   var if_cut: Score = 0
@@ -202,7 +221,44 @@ fn scores_between(before: Row, phrase: Phrase, after: Row, best: Score) -> Score
   own = Score(2 * phrase.size() - 1)
   places = max(new_size - phrase.size() + 1, 0)
   if_at = List.filled_by(places, at => before.joined[at] + own + after.joined[places - 1 - at])
-  Scores { best, if_cut, if_at }
+  Scores { best, if_cut, if_at, shifts }
+}
+
+// Finds where the best alignments put each of the phrase's words. That takes the rows on both sides
+// of every word, and halving the phrase means that only a few are kept at a time.
+fn Aligner.shifts_between(self, before: Row, phrase: Phrase, after: Row, best: Score) -> Set<Int> {
+  proved require @has_rows(before, phrase, after) and best == best_score(@old_words, @new_words)
+  decreases phrase.size()
+  claim every shift: Int {
+    result.has(shift) == may_shift(@old_text, @new_text, phrase, shift)
+  }
+
+  if phrase.size() == 1 {
+    word = @old_words[phrase.first]
+    var shifts = Set<Int>()
+    for at, new_word in @new_words {
+      invariant every shift: Int {
+        shifts.has(shift)
+          == (phrase.first + shift < at and may_shift(@old_text, @new_text, phrase, shift))
+      }
+
+      proof word_score_is_true(self, before, phrase, after, at)
+      if new_word == word
+          and before.joined[at] + 1 + after.joined[@new_words.size - 1 - at] >= best {
+        shifts.add(at - phrase.first)
+      }
+    }
+
+    return shifts
+  }
+
+  middle = phrase.first + phrase.size() / 2
+  rest = @old_words.size - phrase.end
+  before_middle = before.extended(@old_words, @new_words, phrase.first, middle)
+  after_middle =
+    after.extended(@old_words.reversed(), @new_words.reversed(), rest, @old_words.size - middle)
+  @shifts_between(before, Phrase { ..phrase, end: middle }, after_middle, best)
+    .union(@shifts_between(before_middle, Phrase { ..phrase, first: middle }, after, best))
 }
 
 // The best scores for some of the first old words, against each number of the first new words.
@@ -237,6 +293,23 @@ fn rows_at(counts: [Int], old_words: [Int], new_words: [Int]) -> Map<Int, Row> {
   }
 
   rows
+}
+
+// Takes the row for `from` old words, and returns the one for `to` of them.
+fn Row.extended(self, old_words: [Int], new_words: [Int], from: Int, to: Int) -> Row {
+  proved require 0 <= from <= to <= old_words.size and @is_for(old_words, new_words, from)
+  claim result.is_for(old_words, new_words, to)
+
+  var row = self
+  for done in from..to {
+    invariant row.is_for(old_words, new_words, done)
+
+    spec above = row
+    row.add_word(old_words[done], new_words)
+    proof next_row(above, row, old_words, new_words, done + 1, new_words.size)
+  }
+
+  row
 }
 
 fn Row.add_word(edit self, old_word: Int, new_words: [Int]) {

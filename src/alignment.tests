@@ -22,10 +22,14 @@ test "the scores are those found by listing every alignment" (
 
   aligner = Aligner(Passage(model.text_of(old_text)), Passage(model.text_of(new_text)))
   all = model.all_alignments(old_text, new_text)
+  top = top_score(all)
+  best = all.filter(alignment => alignment.score() == top)
   for phrase, scores in aligner.score(phrases) {
     Phrase { first, end } = phrase
-    expect top_score(all) == Int(scores.best)
+    expect top == Int(scores.best)
     expect top_score(all.filter(alignment => alignment.cuts(first, end))) == Int(scores.if_cut)
+    pairs = best.flat_map(alignment => alignment.pairs.filter(((i, _)) => first <= i < end))
+    expect scores.shifts == Set.of(pairs.map(((i, j)) => j - i))
     for at in 0..new_text.size {
       if top_score(all.filter(alignment => alignment.keeps(first, end, at))) is some(score) {
         expect scores.if_at[at] == score

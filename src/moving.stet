@@ -2,12 +2,13 @@
 import ./alignment { Aligner, Scores }
 import ./words { Passage, Phrase, Span }
 
-pub table Doubt | explanation: Str {
-  no_words      | "it covers no word"
-  changed       | "its words were cut or changed"
-  elsewhere     | "its words were cut, changed or moved, though the same words are elsewhere"
-  tied          | "more than one place fits equally well"
-  perhaps_cut   | "it's as likely that its words were cut as that these are the same ones"
+pub table Doubt   | explanation: Str {
+  no_words        | "it covers no word"
+  changed         | "its words were cut or changed"
+  elsewhere       | "its words were cut, changed or moved, though the same words are elsewhere"
+  tied            | "more than one place fits equally well"
+  perhaps_cut     | "it's as likely that its words were cut as that these are the same ones"
+  perhaps_changed | "it's as likely that its words were changed as that these are the same ones"
 }
 
 // A highlight that's set aside comes with the places that a person might choose from.
@@ -100,7 +101,7 @@ fn move_one(old_text: Passage, span: Span, new_text: Passage, scores: Map<Phrase
   }
 
   phrase = old_text.phrase_at(span) else return :set_aside(:no_words, [])
-  match choose(new_text.find_all(old_text, phrase), scores[phrase]) {
+  match choose(phrase, new_text.find_all(old_text, phrase), scores[phrase]) {
     :only(place) => :moved(carry_over(old_text, span, phrase, new_text, place))
     :unsure(doubt, places) => :set_aside(doubt, places.map(place => new_text.span_of(place)))
   }
@@ -109,7 +110,7 @@ fn move_one(old_text: Passage, span: Span, new_text: Passage, scores: Map<Phrase
 type Choice = only(Phrase) | unsure(Doubt, places: List<Phrase>)
 
 // Chooses among the places that have a highlight's words.
-fn choose(places: [Phrase], scores: Scores) -> Choice {
+fn choose(phrase: Phrase, places: [Phrase], scores: Scores) -> Choice {
   claim if result is :only(chosen) { places.has(chosen) }
 
   // The chosen place scores more than any other, and more than supposing that the words were cut.
@@ -119,15 +120,18 @@ fn choose(places: [Phrase], scores: Scores) -> Choice {
     }
   }
 
-  // Nobody is asked about a highlight that has one best place.
-  claim if places.count(place => scores.if_at[place.first] >= scores.best) == 1
-      and scores.if_cut < scores.best {
+  // Nobody is asked about a highlight that has one best place, if none of its words can be
+  // elsewhere.
+  claim if places.filter(place => scores.if_at[place.first] >= scores.best) is [place]
+      and scores.if_cut < scores.best
+      and scores.agree_on(phrase, place) {
     result is :only(_)
   }
 
-  // A choice is made just if one place scores as much as the best alignment, and cutting doesn't.
+  // A choice is made just if one place scores as much as the best alignment, cutting doesn't, and
+  // no best alignment has one of the words anywhere else.
   claim if result is :only(chosen) {
-    scores.if_cut < scores.best and every place in places {
+    scores.if_cut < scores.best and scores.agree_on(phrase, chosen) and every place in places {
       (scores.if_at[place.first] >= scores.best) == (place == chosen)
     }
   }
@@ -135,6 +139,7 @@ fn choose(places: [Phrase], scores: Scores) -> Choice {
   claim if result is :unsure(_, _) and scores.if_cut < scores.best {
     every index, place in places {
       scores.if_at[place.first] < scores.best
+        or not scores.agree_on(phrase, place)
         or any at, other in places { at != index and scores.if_at[other.first] >= scores.best }
     }
   }
@@ -144,8 +149,9 @@ fn choose(places: [Phrase], scores: Scores) -> Choice {
   fitting = places.filter(place => scores.if_at[place.first] >= scores.best)
   match fitting {
     [] => :unsure(:elsewhere, places)
-    [place] if scores.if_cut < scores.best => :only(place)
-    [_] => :unsure(:perhaps_cut, fitting)
+    [_] if scores.if_cut >= scores.best => :unsure(:perhaps_cut, fitting)
+    [place] if scores.agree_on(phrase, place) => :only(place)
+    [_] => :unsure(:perhaps_changed, fitting)
     else => :unsure(:tied, fitting)
   }
 }

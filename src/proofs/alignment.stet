@@ -494,6 +494,29 @@ proof fn place_score_is_true(
   }
 }
 
+// Says that the rows are for the old words before the phrase, and for those after it.
+spec fn Aligner.has_rows(self, before: Row, phrase: Phrase, after: Row) -> Bool {
+  phrase.end <= @old_words.size
+    and before.is_for(@old_words, @new_words, phrase.first)
+    and after.is_for(@old_words.reversed(), @new_words.reversed(), @old_words.size - phrase.end)
+}
+
+proof fn word_score_is_true(aligner: Aligner, before: Row, word: Phrase, after: Row, at: Int) {
+  require aligner.has_rows(before, word, after) and word.end == word.first + 1
+  require 0 <= at < aligner.new_words.size
+  claim may_shift(aligner.old_text, aligner.new_text, word, at - word.first)
+    == (aligner.new_words[at] == aligner.old_words[word.first]
+      and Int(before.joined[at]) + 1 + Int(after.joined[aligner.new_words.size - 1 - at])
+        >= best_score(aligner.old_words, aligner.new_words))
+
+  place = Phrase { first: at, end: at + 1 }
+  prove may_shift(aligner.old_text, aligner.new_text, word, at - word.first)
+    == fits(aligner.old_text, aligner.new_text, word, place)
+  place_score_is_true(
+    aligner.old_text, aligner.new_text, aligner.old_words, aligner.new_words, word, place,
+  )
+}
+
 proof fn rows_give_true_scores(
   aligner: Aligner,
   before: Row,
@@ -501,13 +524,11 @@ proof fn rows_give_true_scores(
   after: Row,
   scores: Scores,
 ) {
-  require phrase.end <= aligner.old_words.size and scores.are_between(before, phrase, after)
-  require before.is_for(aligner.old_words, aligner.new_words, phrase.first)
-  require after.is_for(
-    aligner.old_words.reversed(),
-    aligner.new_words.reversed(),
-    aligner.old_words.size - phrase.end,
-  )
+  require aligner.has_rows(before, phrase, after) and scores.are_between(before, phrase, after)
+  require every shift: Int {
+    scores.shifts.has(shift) == may_shift(aligner.old_text, aligner.new_text, phrase, shift)
+  }
+
   require scores.best == best_score(aligner.old_words, aligner.new_words)
   claim scores.are_true(aligner.old_text, aligner.new_text, phrase)
 
@@ -543,7 +564,8 @@ pub proof fn same_text_fits_in_place(text: Passage) {
     if phrase.end <= text.words.size {
       not may_be_cut(text, text, phrase)
         and fits(text, text, phrase, phrase)
-        and every place: Phrase { place == phrase or not fits(text, text, phrase, place) }
+        and (every place: Phrase { place == phrase or not fits(text, text, phrase, place) })
+        and every shift: Int { shift == 0 or not may_shift(text, text, phrase, shift) }
     }
   }
 
