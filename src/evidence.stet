@@ -14,6 +14,9 @@ pub fn Server.from_settings() -> Server {
 
 // Returns none if the server has no such card.
 pub fn Server.card(self, id: Str) -> Card? {
+  // Reading a card sends nothing but GETs.
+  claim never uses network except [web.Client.get_json]
+
   @api.get_json<Card>("/cards/{id}") catch error.Error { cause: :missing, .. } { none }
 }
 
@@ -23,8 +26,10 @@ data SaveRequest is Json { debater: Text, changes: List<Change> }
 // This is sent only once, since the way to try again is to read the cards again.
 pub fn Server.save(self, debater: Str, changes: [Change]) {
   // It sends just these changes, and succeeds only if the server accepted them.
-  claim before web.Client.request(_, _, request) {
+  claim never uses network except [web.Client.request]
+  claim before web.Client.request(_, path, request) {
     request.method == "POST"
+      and path == "/highlights"
       and request.body is :json(body)
       and json.spells(body, SaveRequest { debater, changes })
   }
