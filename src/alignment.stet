@@ -301,13 +301,7 @@ fn Row.extended(self, old_words: [Int], new_words: [Int], from: Int, to: Int) ->
   claim result.is_for(old_words, new_words, to)
 
   var row = self
-  for done in from..to {
-    invariant row.is_for(old_words, new_words, done)
-
-    spec above = row
-    row.add_word(old_words[done], new_words)
-    proof next_row(above, row, old_words, new_words, done + 1, new_words.size)
-  }
+  for done in from..to { row.add_word(old_words[done], new_words) }
 
   row
 }

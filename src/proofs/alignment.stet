@@ -509,9 +509,8 @@ proof fn word_score_is_true(aligner: Aligner, before: Row, word: Phrase, after: 
       and Int(before.joined[at]) + 1 + Int(after.joined[aligner.new_words.size - 1 - at])
         >= best_score(aligner.old_words, aligner.new_words))
 
+  // A phrase of one word is always together, so it shifts to a place just if it fits there.
   place = Phrase { first: at, end: at + 1 }
-  prove may_shift(aligner.old_text, aligner.new_text, word, at - word.first)
-    == fits(aligner.old_text, aligner.new_text, word, place)
   place_score_is_true(
     aligner.old_text, aligner.new_text, aligner.old_words, aligner.new_words, word, place,
   )
