@@ -1,15 +1,26 @@
 # Notes
 
 ## Open questions about the spec
+- **May a highlight go to the same words in another sentence, if its own were corrected?** Here it
+  does if that place scores more, and a tie goes to review. So when "Wheat [will collapse]" becomes
+  "Wheat may collapse. Rice will collapse", it lands on the rice. The alternative is a review whenever
+  it would end up with neither of its old neighbors, which would also catch many harmless trims.
+- **Should it be a failure if the server has none of the file's cards?** A wrong path in
+  `EVIDENCE_URL` looks like that. Here each card is reported as gone, each time is 0:00, and the exit
+  code is 1. The alternative is 3, with no times.
 - **Whose is a part that two entries were both split into, if neither came from the other?** The API
   allows that, though a plain split can't make it. Here it's part of both, and is timed with both.
-  Leaving it out of each other entry would leave it in none, with its words in no speech's time.
+  Leaving it out of each other entry would leave it in none, with its words in no speech's time. A
+  speech that lists both counts it twice.
 - **How is a highlight erased from both halves, if the file lists both?** An id can be in a file only
   once, and `erased` doesn't reach another entry's card. So here it takes two uploads.
 - **Which server?** SPEC.md names no API and no file format, so README.md defines both. The save
   covers all the parts of a split card at once, so that half of a highlight is never saved.
 - **Is "The" the same word as "the"?** Here it isn't, since "US" isn't "us". A teammate who
-  capitalizes a highlighted word sends that highlight to review.
+  capitalizes a highlighted word sends that highlight to review. So does one who curls its apostrophe,
+  encodes its accent another way or takes an invisible character out of it.
+- **Is a hyphen at the end of a word part of it?** Here it isn't, since it's usually a dash. So the
+  rating "BBB-" is the same word as "BBB", and a highlight that ends with it can lose the minus.
 - **May a highlight step over a word that a teammate put inside it?** Here it may not, or "will not
   collapse" would be read as "will collapse". It goes to review.
 - **Should a highlight follow a passage that was moved past others?** Here it doesn't, since the
@@ -50,7 +61,10 @@
   listed card can't be read, since the part may belong to that one.
 - A save is tried up to five times, each from a new reading of the card. It isn't tried again if the
   server refuses it for good, or asks for a wait of over a minute.
+- If a split card needs no save, its parts' versions aren't checked. So a teammate's edit between two
+  of its reads can send a highlight to review, or throw off a time, until the next upload.
 - Once three cards in a row get no answer, the rest are reported as not tried.
 - A redirect isn't followed, and fails that card's upload.
 - The report shows at most five places for a highlight that was set aside.
 - A field that the file's format doesn't have is an error. One in the server's reply is ignored.
+- A card's upload fails if the server gives anyone's highlight on it a negative position.
