@@ -671,6 +671,81 @@ test "a part isn't changed while a listed card that it may belong to can't be re
   })
 }
 
+// ## A short highlight in a rewritten sentence
+
+// Uploads the highlight h1 on the card c, which is all of the 1AC.
+fn upload_to_edited(bracketed: Str, take now: StoredCard) -> CommandResult {
+  Peers.store("c", now)
+  upload_entries([entry("c", bracketed, ["h1"])], [offline.Speech { name: "1AC", cards: ["c"] }])
+}
+
+test "a short highlight isn't saved in a sentence that the debater never marked" {
+  with_server(() => {
+    since = checkpoint()
+    now = StoredCard { text: "Wheat may collapse. Rice will collapse." }
+    expect upload_to_edited("Wheat [will collapse].", now) == CommandResult {
+      exit_code: 1,
+      stdout: """
+        Saved 0 of 1 highlight.
+
+        Reading time at 60 words a minute
+          1AC: 0:00 for 0 words (offline 0:02), with 1 highlight still to place
+
+        Needs attention
+          c, highlight h1: it has neither of the words that were beside it
+            offline: Wheat [will collapse].
+            c at 25: …heat may collapse. Rice [will collapse].
+
+        """,
+    }
+
+    expect since.outgoing_calls("POST").is_empty()
+  })
+}
+
+test "a highlight of up to three words is set aside if it has neither neighbor" {
+  (offline_text, text, place) = each(
+    ("Tariffs cause [war] abroad.", "Nobody expects war now.", "c at 15"),
+    ("Experts say [seas will rise] quickly.", "Models show seas will rise slowly.", "c at 12"),
+  )
+  with_server(() => {
+    run = upload_to_edited(offline_text, StoredCard { text })
+    expect run.exit_code == 1 and saved_on("c").is_empty()
+    expect run.stdout.contains("c, highlight h1: it has neither of the words that were beside it\n")
+    expect run.stdout.contains("    {place}: ") and run.stdout.count(" c at ") == 1
+  })
+}
+
+test "a highlight is saved if it keeps a neighbor, has four words, or its card was only trimmed" {
+  (offline_text, text, saved) = each(
+    ("Tariffs cause [war] abroad.", "Tariffs cause war now.", "h1 14-17"),
+    ("Tariffs cause [war] abroad.", "Nobody expects war abroad.", "h1 15-18"),
+    (
+      "Experts say [the seas will rise] quickly.",
+      "Models show the seas will rise slowly.",
+      "h1 12-30",
+    ),
+    (
+      "Seas rise. Crops fail. [Cities flood]. Ports close. People flee.",
+      "Seas rise. Cities flood. People flee.",
+      "h1 11-23",
+    ),
+  )
+  with_server(() => {
+    expect upload_to_edited(offline_text, StoredCard { text }).exit_code == 0
+    expect saved_on("c") == [saved]
+  })
+}
+
+test "a neighbor counts across a split" {
+  with_server(() => {
+    Peers.store("d", StoredCard { text: "war now." })
+    now = StoredCard { text: "Duties cause", split_into: ["d"] }
+    expect upload_to_edited("Tariffs cause [war] abroad.", now).exit_code == 0
+    expect saved_on("c").is_empty() and saved_on("d") == ["h1 0-3"]
+  })
+}
+
 // ## Any splits, and any file
 
 // A card has a word for each entry to mark, and no word is on two cards. So c's text is
