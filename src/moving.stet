@@ -1,6 +1,6 @@
 // Decides where each highlight goes in the new text, or that a person has to decide.
 import ./alignment { Aligner, Scores }
-import ./words { Passage, Phrase, Span }
+import ./words { Passage, Phrase, Span, Word }
 
 pub table Doubt   | explanation: Str {
   no_words        | "it covers no word"
@@ -9,6 +9,7 @@ pub table Doubt   | explanation: Str {
   tied            | "more than one place fits equally well"
   perhaps_cut     | "it's as likely that its words were cut as that these are the same ones"
   perhaps_changed | "it's as likely that its words were changed as that these are the same ones"
+  stranded        | "it has neither of the words that were beside it"
 }
 
 // A highlight that's set aside comes with the places that a person might choose from.
@@ -24,6 +25,19 @@ const batch_size = 256
 // A moved highlight covers exactly the same words, in the same order, as it did before.
 pub spec fn keeps_words(old_text: Passage, span: Span, new_text: Passage, move: Move) -> Bool {
   if move is :moved(to) { new_text.words_under(to) == old_text.words_under(span) } else { true }
+}
+
+// Says that a highlight of three words or fewer still has one of its old neighbors at `to`, unless
+// the text was only trimmed.
+pub spec fn keeps_context(old_text: Passage, span: Span, new_text: Passage, to: Span) -> Bool {
+  old_text.words_under(span).size > 3
+    or are_same_word(old_text.word_before(span), new_text.word_before(to))
+    or are_same_word(old_text.word_after(span), new_text.word_after(to))
+    or new_text.is_trim_of(old_text)
+}
+
+spec fn are_same_word(this: Word?, that: Word?) -> Bool {
+  this is some(word) and that?.letters == word.letters
 }
 
 // Says that one of the best alignments keeps the phrase together here, that none cuts it, and that

@@ -104,13 +104,14 @@ test "highlights keep their order across batches" {
     == spans.map(span => Move.moved(Span { start: span.start + 3, end: span.end + 3 }))
 }
 
-test "a highlight moves just when the best alignments have its words in one place and none cuts it" (
+test "a highlight moves just when the best alignments agree on its place, unless it's stranded there" (
   old_text: model.Tokens,
   new_text: model.Tokens,
 ) {
   all = model.all_alignments(old_text, new_text)
   top = all.map(alignment => alignment.score()).max()
   best = all.filter(alignment => alignment.score() == top)
+  is_trim = all.any(alignment => alignment.pairs.size == new_text.size)
 
   // Each of the model's words is one letter and a space.
   for end in 1..=old_text.size {
@@ -128,9 +129,18 @@ test "a highlight moves just when the best alignments have its words in one plac
           and not best.any(
             alignment => alignment.cuts(first, end) or alignment.strays(first, end, at)
           ) {
-        expect outcome == :moved(Span { start: 2 * at, end: 2 * (at + end - first) - 1 })
+        to = Span { start: 2 * at, end: 2 * (at + end - first) - 1 }
+        beside = [(first - 1, at - 1), (end, at + end - first)]
+        has_neighbor = all.any(alignment => alignment.pairs.any(pair => beside.has(pair)))
+        if end - first <= 3 and not has_neighbor and not is_trim {
+          expect outcome == :set_aside(:stranded, [to])
+        } else {
+          expect outcome == :moved(to)
+        }
       } else {
-        expect outcome is :set_aside(doubt, _) and (doubt is :tied) == (places.size > 1)
+        expect outcome is :set_aside(doubt, _)
+          and doubt is not :stranded
+          and (doubt is :tied) == (places.size > 1)
       }
     }
   }

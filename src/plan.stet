@@ -113,6 +113,14 @@ pub fn Plan.new(debater: Str, marked: MarkedCard, current: Quotation) -> Plan {
       and any highlight in marked.highlights { highlight.id == id }
   }
 
+  // A short highlight is never saved without one of its old neighbors, unless the card was only
+  // trimmed.
+  claim every highlight in marked.highlights {
+    if result.moved.get(highlight.id) is some(to) {
+      moving.keeps_context(Passage(marked.text), highlight.span(), current.passage, to)
+    }
+  }
+
   claim result.set_aside.size + result.moved.size == marked.highlights.size
 
   claim every index, change in result.changes {

@@ -51,6 +51,29 @@ pub spec fn Passage.words_in(self, phrase: Phrase) -> [List<Char>] {
   @words[phrase.first..phrase.end].map(word => word.letters)
 }
 
+// The nearest word on each side that the span doesn't touch.
+pub spec fn Passage.word_before(self, span: Span) -> Word? {
+  @words.last_where(word => word.span.end <= span.start)
+}
+
+pub spec fn Passage.word_after(self, span: Span) -> Word? {
+  @words.first_where(word => word.span.start >= span.end)
+}
+
+// Says that this passage's words can be had by only leaving words out of the original.
+pub spec fn Passage.is_trim_of(self, original: Passage) -> Bool {
+  any kept: List<Int> { kept.size == @words.size and @begins_with(original, kept) }
+}
+
+// Says that the first words are those that the original has at these positions, which are in order.
+spec fn Passage.begins_with(self, original: Passage, kept: [Int]) -> Bool {
+  kept.size <= @words.size and every index, at in kept {
+    0 <= at < original.words.size
+      and original.words[at].letters == @words[index].letters
+      and every earlier in 0..index { kept[earlier] < at }
+  }
+}
+
 // Says that the span touches each of the phrase's words, and no other.
 pub spec fn Passage.covers_exactly(self, span: Span, phrase: Phrase) -> Bool {
   phrase.end <= @words.size and every at in 0..@words.size {
