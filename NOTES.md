@@ -1,10 +1,6 @@
 # Notes
 
 ## Open questions about the spec
-- **May a highlight go to the same words in another sentence, if its own were corrected?** Here it
-  does if that place scores more, and a tie goes to review. So when "Wheat [will collapse]" becomes
-  "Wheat may collapse. Rice will collapse", it lands on the rice. The alternative is a review whenever
-  it would end up with neither of its old neighbors, which would also catch many harmless trims.
 - **Should it be a failure if the server has none of the file's cards?** A wrong path in
   `EVIDENCE_URL` looks like that. Here each card is reported as gone, each time is 0:00, and the exit
   code is 1. The alternative is 3, with no times.
@@ -40,6 +36,8 @@
 8. With no edits or failures in between, each speech's time is the same on every upload of a file,
    whatever the order of its cards.
 9. Uploading one entry never changes my highlights on another entry's card.
+10. A highlight of three words or fewer is never saved without one of its old neighbors, unless the
+    card was only trimmed.
 
 ## Other rules
 - Spaces and punctuation separate words, and a change to them alone doesn't disturb a highlight. But
@@ -47,6 +45,7 @@
   symbols such as $, % and ′. A hyphen or short dash straight before a number or a currency is its
   sign, as in -$5. In a script without spaces, a whole clause is one word.
 - A highlight on part of a word stays on the same letters, and is read as the whole word.
+  If it's set aside for having neither neighbor, the place that's listed has just those letters too.
 - On an edited card, a highlight loses any spaces and punctuation at its two ends.
 - A highlight with no word in it is set aside.
 - The debater's highlights on the server that the file doesn't name are kept, and count toward the

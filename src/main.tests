@@ -141,7 +141,7 @@ test "highlights follow their words onto the cards that theirs was split into" {
 
 test "a tied highlight isn't saved, and the card's others are" {
   with_server(() => {
-    Peers.store("seas", StoredCard { text: "seas will rise. So cities flood, cities flood." })
+    Peers.store("seas", StoredCard { text: "seas will rise and so cities flood, cities flood." })
     expect run_command("ana.json").exit_code == 1
     expect marked("seas", "ana") == ["seas will rise"]
   })
@@ -287,7 +287,7 @@ test "a save that may have got through isn't reported as refused" {
 
 test "after a teammate's edit gets in first, the highlights are moved again" {
   with_server(() => {
-    Peers.race("seas", "seas, yes, seas will rise and many cities flood.")
+    Peers.race("seas", "seas, yes, seas will rise and cities flood fast.")
     expect run_command("ana.json").exit_code == 0
     expect_all_uploaded()
   })
@@ -295,9 +295,10 @@ test "after a teammate's edit gets in first, the highlights are moved again" {
 
 test "an edit that makes a tie in another part of a split card is noticed" {
   with_server(() => {
-    Peers.store("seas", StoredCard { text: "seas will rise, cities flood.", split_into: ["more"] })
+    text = "In short, seas will rise, yes, and cities flood."
+    Peers.store("seas", StoredCard { text, split_into: ["more"] })
     Peers.store("more", StoredCard { text: "Really." })
-    Peers.race("more", "Really, cities flood.")
+    Peers.race("more", "Really, and cities flood.")
     expect run_command("ana.json").exit_code == 1
     expect marked("seas", "ana") == ["seas will rise"] and marked("more", "ana").is_empty()
   })
@@ -306,7 +307,7 @@ test "an edit that makes a tie in another part of a split card is noticed" {
 test "a card that keeps changing is given up on, with nothing saved" {
   with_server(() => {
     for round in 0..5 {
-      Peers.race("seas", "seas will rise {round} and cities flood.")
+      Peers.race("seas", "seas, {round} seas will rise and cities flood.")
     }
 
     run = run_command("ana.json")
@@ -319,7 +320,7 @@ test "a card that keeps changing is given up on, with nothing saved" {
 test "a save is still made on the fifth try" {
   with_server(() => {
     for round in 0..4 {
-      Peers.race("seas", "seas will rise {round} and cities flood.")
+      Peers.race("seas", "seas, {round} seas will rise and cities flood.")
     }
 
     expect run_command("ana.json").exit_code == 0
@@ -411,8 +412,8 @@ test "the upload goes on past any number of cards that are gone, or unanswered n
       set_peer_behavior("evidence", Behavior { path: "/cards/slow{n}", response: :stall })
     }
 
-    cards = ids.map(id => entry(id, "Seas rise.")) + [entry("crops", "[Crops fail].", ["h1"])]
-    run = upload_entries(cards, [])
+    crops = entry("crops", "[Crops fail] in heat.", ["h1"])
+    run = upload_entries(ids.map(id => entry(id, "Seas rise.")) + [crops], [])
     expect run.exit_code == 3 and run.stdout.count(": not uploaded (") == 3
     expect marked("crops", "ana") == ["Crops fail"]
   })

@@ -22,6 +22,9 @@ pub spec fn Move.destination(self) -> Span? {
 // Scoring keeps a few numbers for each highlight and new word, so this bounds its memory.
 const batch_size = 256
 
+// So few words can turn up by chance in a sentence that the debater never marked.
+const max_short_words = 3
+
 // A moved highlight covers exactly the same words, in the same order, as it did before.
 pub spec fn keeps_words(old_text: Passage, span: Span, new_text: Passage, move: Move) -> Bool {
   if move is :moved(to) { new_text.words_under(to) == old_text.words_under(span) } else { true }
@@ -54,13 +57,22 @@ spec fn is_only_fit(old_text: Passage, phrase: Phrase, new_text: Passage, place:
     }
 }
 
-// A highlight moves to the only place that fits it, and is set aside just if there's no such place.
+spec fn covers_only_fit(old_text: Passage, phrase: Phrase, new_text: Passage, to: Span) -> Bool {
+  any place: Phrase {
+    new_text.covers_exactly(to, place) and is_only_fit(old_text, phrase, new_text, place)
+  }
+}
+
+// A highlight moves to the only place that fits it. It's set aside just if there's no such place,
+// or if it would lose its context there, and then that's the one place that's listed.
 pub spec fn never_guesses(old_text: Passage, span: Span, new_text: Passage, move: Move) -> Bool {
   if old_text.phrase_at(span) is some(phrase) {
     match move {
-      :moved(to) => any place: Phrase {
-        new_text.covers_exactly(to, place) and is_only_fit(old_text, phrase, new_text, place)
-      }
+      :moved(to) => covers_only_fit(old_text, phrase, new_text, to)
+        and keeps_context(old_text, span, new_text, to)
+      :set_aside(:stranded, places) => places is [to]
+        and covers_only_fit(old_text, phrase, new_text, to)
+        and not keeps_context(old_text, span, new_text, to)
       :set_aside(_, _) => every place: Phrase { not is_only_fit(old_text, phrase, new_text, place) }
     }
   } else {
@@ -76,12 +88,14 @@ pub fn move_all(old_text: Passage, spans: [Span], new_text: Passage) -> List<Mov
 
   if old_text == new_text {
     proof alignment.same_text_fits_in_place(old_text)
+    proof words.is_trim_of_itself(old_text)
     return spans.map(span => {
       if old_text.phrase_at(span) is none { :set_aside(:no_words, []) } else { :moved(span) }
     })
   }
 
   aligner = Aligner(old_text, new_text)
+  is_trim = old_text.can_be_trimmed_to(new_text)
   var moves = List<Move>()
   while moves.size < spans.size {
     invariant every index, move in moves { keeps_words(old_text, spans[index], new_text, move) }
@@ -89,13 +103,20 @@ pub fn move_all(old_text: Passage, spans: [Span], new_text: Passage) -> List<Mov
 
     batch = spans[moves.size..].first_items(batch_size)
     scores = aligner.score(batch.filter_map(span => old_text.phrase_at(span)))
-    moves.append(batch.map(span => move_one(old_text, span, new_text, scores)))
+    moves.append(batch.map(span => move_one(old_text, span, new_text, scores, is_trim)))
   }
 
   moves
 }
 
-fn move_one(old_text: Passage, span: Span, new_text: Passage, scores: Map<Phrase, Scores>) -> Move {
+fn move_one(
+  old_text: Passage,
+  span: Span,
+  new_text: Passage,
+  scores: Map<Phrase, Scores>,
+  is_trim: Bool,
+) -> Move {
+  proved require is_trim == new_text.is_trim_of(old_text)
   proved require if old_text.phrase_at(span) is some(phrase) {
     scores.get(phrase) is some(found) and found.are_true(old_text, new_text, phrase)
   }
@@ -116,9 +137,49 @@ fn move_one(old_text: Passage, span: Span, new_text: Passage, scores: Map<Phrase
 
   phrase = old_text.phrase_at(span) else return :set_aside(:no_words, [])
   match choose(phrase, new_text.find_all(old_text, phrase), scores[phrase]) {
-    :only(place) => :moved(carry_over(old_text, span, phrase, new_text, place))
+    :only(place) => move_to(old_text, span, phrase, new_text, place, is_trim)
     :unsure(doubt, places) => :set_aside(doubt, places.map(place => new_text.span_of(place)))
   }
+}
+
+// Moves a highlight to the one place that fits it, unless that may be in another sentence.
+fn move_to(
+  old_text: Passage,
+  span: Span,
+  phrase: Phrase,
+  new_text: Passage,
+  place: Phrase,
+  is_trim: Bool,
+) -> Move {
+  proved require old_text.covers_exactly(span, phrase) and new_text.has_at(place, old_text, phrase)
+  proved require is_trim == new_text.is_trim_of(old_text)
+  claim keeps_words(old_text, span, new_text, result)
+  claim match result {
+    :moved(to) => new_text.covers_exactly(to, place) and keeps_context(old_text, span, new_text, to)
+    :set_aside(doubt, places) => doubt is :stranded
+      and places is [to]
+      and new_text.covers_exactly(to, place)
+      and not keeps_context(old_text, span, new_text, to)
+  }
+
+  to = carry_over(old_text, span, phrase, new_text, place)
+  proof words.reads_the_phrase(old_text, span, phrase)
+  proof words.finds_the_neighbors(old_text, span, phrase)
+  proof words.finds_the_neighbors(new_text, to, place)
+
+  is_stranded = phrase.size() <= max_short_words
+    and not keeps_neighbor(old_text, phrase, new_text, place)
+    and not is_trim
+  if is_stranded { :set_aside(:stranded, [to]) } else { :moved(to) }
+}
+
+// The start or end of a text is no neighbor.
+fn keeps_neighbor(old_text: Passage, phrase: Phrase, new_text: Passage, place: Phrase) -> Bool {
+  [(phrase.first - 1, place.first - 1), (phrase.end, place.end)].any(((was, now)) => {
+    old_text.words.get(was) is some(old_word)
+      and new_text.words.get(now) is some(new_word)
+      and old_word.letters == new_word.letters
+  })
 }
 
 type Choice = only(Phrase) | unsure(Doubt, places: List<Phrase>)

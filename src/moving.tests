@@ -27,7 +27,7 @@ test "a highlight on an unchanged text stays as it is" {
 
 test "a highlight follows its words when the text around them is trimmed or corrected" {
   expect moved("In short, [seas rise] fast.", "seas rise") == "[seas rise]"
-  expect moved("Teh [seas rise] fsat.", "Thé 🌊 seas rise fast.") == "Thé 🌊 [seas rise] fast."
+  expect moved("Teh [seas rise] fast.", "Thé 🌊 seas rise fast.") == "Thé 🌊 [seas rise] fast."
   expect moved("[seas rise and,] so", "seas  rise,\nand so") == "[seas  rise,\nand] so"
 }
 
@@ -91,6 +91,34 @@ test "a highlight is set aside if it's as likely to have been corrected where it
     "Wheat [yields will collapse].",
     "Wheat yields will grow. Rice yields will collapse.",
   ) == "perhaps_changed [29]"
+}
+
+test "a short highlight's neighbor is the next word on the same side, whatever is between them" {
+  expect moved("Tariffs cause [war] abroad.", "Duties cause... “war” now.")
+    == "Duties cause... “[war]” now."
+  expect moved("Tariffs cause [war] abroad.", "Duties Cause war now.") == "stranded [13]"
+  expect moved("Teh [seas rise] fsat.", "Thé 🌊 seas rise fast.") == "stranded [6]"
+}
+
+test "the start or end of a text is no neighbor" {
+  expect moved("[Seas rise] fast.", "Seas rise slowly.") == "stranded [0]"
+  expect moved("So [seas rise].", "Yet seas rise.") == "stranded [4]"
+  expect moved("[Seas rise].", "Seas rise!") == "[Seas rise]!"
+}
+
+test "part of a word counts as a word, and its neighbor is the next whole one" {
+  expect moved("a non[nuclear war is ne]ar us", "no nonnuclear war is near them")
+    == "no non[nuclear war is ne]ar them"
+  expect moved("a non[nuclear war ne]ar us", "no nonnuclear war near them") == "stranded [6]"
+  expect moved("a non[nuclear] war", "no nonnuclear war") == "no non[nuclear] war"
+}
+
+test "an edit anywhere in the text makes it more than a trim, unless it's to punctuation" {
+  marked = "Seas rise. Crops fail. [Cities flood]. Ports close. People flee."
+  expect moved(marked, "Seas rise; Cities flood! People flee")
+    == "Seas rise; [Cities flood]! People flee"
+  expect moved(marked, "Seas rise. Cities flood. People run.") == "stranded [11]"
+  expect moved(marked, "Seas rise. Cities flood. flee People.") == "stranded [11]"
 }
 
 test "a highlight with no word in it is set aside" {

@@ -89,6 +89,23 @@ pub proof fn reads_the_phrase(passage: Passage, span: Span, phrase: Phrase) {
   filter_all(inside, word => word.span.overlaps(span))
 }
 
+pub proof fn finds_the_neighbors(passage: Passage, span: Span, phrase: Phrase) {
+  require passage.covers_exactly(span, phrase)
+  claim passage.word_before(span) == passage.words.get(phrase.first - 1)
+  claim passage.word_after(span) == passage.words.get(phrase.end)
+
+  prove passage.words[phrase.first].span.overlaps(span)
+  prove passage.words[phrase.end - 1].span.overlaps(span)
+  prove every at, word in passage.words { (word.span.end <= span.start) == (at < phrase.first) }
+  prove every at, word in passage.words { (word.span.start >= span.end) == (at >= phrase.end) }
+}
+
+pub proof fn is_trim_of_itself(passage: Passage) {
+  claim passage.is_trim_of(passage)
+
+  prove passage.begins_with(passage, range_list(0, passage.words.size))
+}
+
 // Two spans read alike if they touch the same positions in two lists that are spelled alike.
 pub proof fn read_alike(these: [Word], span: Span, those: [Word], other: Span) {
   require these.size == those.size
@@ -216,6 +233,28 @@ fn are_spelled_alike(these: [Word], those: [Word]) -> Bool {
   require these.size == those.size
 
   every at in 0..these.size { these[at].letters == those[at].letters }
+}
+
+pub fn Passage.can_be_trimmed_to(self, other: Passage) -> Bool {
+  claim result == other.is_trim_of(self)
+
+  // Keeping each word at its first chance leaves the most for the rest.
+  var found: Size = 0
+  spec var kept: [Int] = []
+  for at, word in @words {
+    invariant kept.size == found and other.begins_with(self, kept)
+    invariant every position in kept { position < at }
+    invariant every rival: List<Int> {
+      if other.begins_with(self, rival) and found < rival.size { at <= rival[found] }
+    }
+
+    if other.words.get(found) is some(next) and next.letters == word.letters {
+      spec kept = kept + [at]
+      found += 1
+    }
+  }
+
+  found == other.words.size
 }
 
 // A word that several of the spans cover is counted once.
