@@ -747,6 +747,65 @@ test "a neighbor counts across a split" {
   })
 }
 
+// ## A server that has none of the cards
+
+const no_cards_hint = "The server has none of this file's cards. Check EVIDENCE_URL."
+
+// Uploads the first of these cards, which are all of the 1AC.
+fn upload_c_and_d(count: Size = 2) -> CommandResult {
+  cards = [entry("c", "[Seas rise] fast.", ["h1"]), entry("d", "[Crops fail] fast.", ["h2"])]
+  speech = offline.Speech { name: "1AC", cards: cards[..count].map(card => card.id) }
+  upload_entries(cards[..count], [speech])
+}
+
+test "if every card gets a 404, the upload has failed, and the report says to check the address" {
+  with_server(() => {
+    expect upload_c_and_d() == CommandResult {
+      exit_code: 3,
+      stdout: """
+        Saved 0 of 2 highlights.
+        The server has none of this file's cards. Check EVIDENCE_URL.
+
+        Reading time at 60 words a minute
+          1AC: unknown until c is uploaded
+
+        Needs attention
+          c: not uploaded (the server answered 404)
+          d: not uploaded (the server answered 404)
+
+        """,
+    }
+
+    alone = upload_c_and_d(1)
+    expect alone.exit_code == 3 and alone.stdout.count(no_cards_hint) == 1
+  })
+}
+
+test "if the server has one of the cards, a 404 means that the other is gone" {
+  with_server(() => {
+    Peers.store("c", StoredCard { text: "Seas rise fast." })
+    expect upload_c_and_d() == CommandResult {
+      exit_code: 1,
+      stdout: """
+        Saved 1 of 2 highlights.
+
+        Reading time at 60 words a minute
+          1AC: 0:02 for 2 words (offline 0:04), with 1 highlight still to place
+
+        Needs attention
+          d: not uploaded, as the server has no such card
+
+        """,
+    }
+  })
+}
+
+test "a file with no cards is no failure" {
+  with_server(() => {
+    expect upload_entries([], []) == CommandResult { stdout: "Saved 0 of 0 highlights.\n" }
+  })
+}
+
 // ## Any splits, and any file
 
 // A card has a word for each entry to mark, and no word is on two cards. So c's text is

@@ -29,6 +29,8 @@ cards = json.loads((project / "demo/cards.json").read_text())
 server.start(cards, int(os.environ["PORT"]))
 run = upload(EVIDENCE_TOKEN="demo-ben")
 assert run.returncode == 3 and "403" in run.stdout, run
+run = upload(EVIDENCE_URL=os.environ["URL"].rstrip("/") + "/api")
+assert run.returncode == 3 and "Check EVIDENCE_URL." in run.stdout and "0:00" not in run.stdout, run
 
 for _ in range(2):
     run = upload()
