@@ -24,8 +24,13 @@ data Put { id: Text, start: Int, end: Int }
 data CardChange { card: Text, version: Int, put: List<Put>, remove: List<Text> }
 data Save is Json { debater: Text, changes: List<CardChange> }
 
-// Just before each save arrives, a teammate gives a card the next text in `racing_edits`.
-shared type Evidence { cards: Map<Text, StoredCard> = Map(), racing_edits: List<(Text, Text)> = [] }
+// Just before each save arrives, a teammate gives a card the next text in `racing_edits`, and
+// deletes any of its cards that's in `doomed`.
+shared type Evidence {
+  cards: Map<Text, StoredCard> = Map(),
+  racing_edits: List<(Text, Text)> = [],
+  doomed: List<Text> = [],
+}
 
 Evidence is Peers {
   fn respond(edit self, request: PeerRequest) -> FakeResponse {
@@ -45,6 +50,10 @@ Evidence is Peers {
       (id, text) = @racing_edits.remove(0)
       @cards[id].text = text
       @cards[id].version += 1
+    }
+
+    for change in save.changes {
+      if @doomed.has(change.card) { _ = @cards.swap_remove(change.card) }
     }
 
     if save.changes.any(change => @cards.get(change.card)?.version != change.version) {
@@ -70,6 +79,8 @@ fn StoredCard.apply(edit self, debater: Str, change: CardChange) {
 fn Evidence.store(edit self, id: Str, take card: StoredCard) { @cards[id] = card }
 
 fn Evidence.race(edit self, id: Str, text: Str) { @racing_edits.push((id, text)) }
+
+fn Evidence.doom(edit self, id: Str) { @doomed.push(id) }
 
 // Returns what the debater has highlighted on the card.
 fn marked(card_id: Str, debater: Str) -> List<Text> {
@@ -803,6 +814,51 @@ test "if the server has one of the cards, a 404 means that the other is gone" {
 test "a file with no cards is no failure" {
   with_server(() => {
     expect upload_entries([], []) == CommandResult { stdout: "Saved 0 of 0 highlights.\n" }
+  })
+}
+
+// What the server does about a card, and what comes of that if another card gets no 404.
+table Fate            | exit_code: u8 | time: Str {
+  not_found           | 1             | "0:00 "
+  found               | 0             | "0:02 "
+  gone_for_good       | 1             | "0:00 "
+  deleted_before_save | 1             | "0:00 "
+  forbidden           | 3             | "unknown until "
+  unanswered          | 3             | "unknown until "
+}
+
+fn arrange(id: Str, fate: Fate) {
+  if fate is :found | :deleted_before_save { Peers.store(id, StoredCard { text: "Seas rise." }) }
+
+  path = "/cards/{id}"
+  match fate {
+    :not_found | :found => {}
+    :gone_for_good => set_peer_behavior("evidence", Behavior { path, response: :status(410) })
+    :deleted_before_save => Peers.doom(id)
+    :forbidden => set_peer_behavior("evidence", Behavior { path, response: :status(403) })
+    :unanswered => set_peer_behavior("evidence", Behavior { path, response: :drop })
+  }
+}
+
+test "the address is blamed, and no speech is timed, just when every answer is a 404" {
+  fates = List.filled_by(each(1..=3), _ => each(Fate.all))
+  with_server(() => {
+    cards = List.filled_by(fates.size, n => entry("c{n}", "[Seas rise].", ["h{n}"]))
+    for n, card in cards { arrange(card.id, fates[n]) }
+    run = upload_entries(cards, cards.map(card => offline.Speech {
+      name: card.id,
+      cards: [card.id],
+    }))
+
+    if fates.all(fate => fate is :not_found) {
+      expect run.exit_code == 3 and run.stdout.count(no_cards_hint) == 1
+      expect run.stdout.count(": unknown until ") == cards.size
+      expect run.stdout.count(": not uploaded (") == cards.size
+    } else {
+      expect run.exit_code == fates.map(fate => fate.exit_code).max()
+      expect not run.stdout.contains(no_cards_hint)
+      for n, fate in fates { expect run.stdout.contains("  c{n}: {fate.time}") }
+    }
   })
 }
 
