@@ -1,9 +1,6 @@
 # Notes
 
 ## Open questions about the spec
-- **Should it be a failure if the server has none of the file's cards?** A wrong path in
-  `EVIDENCE_URL` looks like that. Here each card is reported as gone, each time is 0:00, and the exit
-  code is 1. The alternative is 3, with no times.
 - **Whose is a part that two entries were both split into, if neither came from the other?** The API
   allows that, though a plain split can't make it. Here it's part of both, and is timed with both.
   Leaving it out of each other entry would leave it in none, with its words in no speech's time. A
@@ -38,6 +35,8 @@
 9. Uploading one entry never changes my highlights on another entry's card.
 10. A highlight of three words or fewer is never saved without one of its old neighbors, unless the
     card was only trimmed.
+11. If the server has none of my cards, I'm told that the upload failed, and I'm given no time for a
+    speech that lists one.
 
 ## Other rules
 - Spaces and punctuation separate words, and a change to them alone doesn't disturb a highlight. But
@@ -54,8 +53,11 @@
 - If the server has two copies of a highlight on one card, and either is in the wrong place, it's
   sent again.
 - A word under two highlights is counted once.
-- A speech has no time while one of its cards has failed to upload. A card that the server no longer
-  has takes no time, and a missing part of a split card counts as trimmed.
+- A speech has no time while one of its cards has failed to upload. Short of rule 11, a card that the
+  server no longer has takes no time. A missing part of a split card counts as trimmed.
+- Rule 11 takes a 404 for every read. A card that gets a 410, or that was read and then deleted before
+  its save, shows that the address is right, and is reported as gone. A read that's tried again counts
+  by its last answer.
 - If a card was split into both a listed card and a part with no entry, its upload fails while the
   listed card can't be read, since the part may belong to that one.
 - A save is tried up to five times, each from a new reading of the card. It isn't tried again if the

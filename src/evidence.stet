@@ -12,12 +12,18 @@ pub fn Server.from_settings() -> Server {
   Server { api: web.Client { ..api, retry: web.Retry { max_attempts: 3 } } }
 }
 
-// Returns none if the server has no such card.
-pub fn Server.card(self, id: Str) -> Card? {
+// `not_found` is a 404, which a wrong address also gets. `gone` is a 410.
+pub type Answer = found(Card) | not_found | gone
+
+pub fn Server.card(self, id: Str) -> Answer {
   // Reading a card sends nothing but GETs.
   claim never uses network except [web.Client.get_json]
 
-  @api.get_json<Card>("/cards/{id}") catch error.Error { cause: :missing, .. } { none }
+  card = @api.get_json<Card>("/cards/{id}") catch error.Error { cause: :missing, code, .. } {
+    return if code == "404" { :not_found } else { :gone }
+  }
+
+  :found(card)
 }
 
 data SaveRequest is Json { debater: Text, changes: List<Change> }

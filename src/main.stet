@@ -33,8 +33,8 @@ fn exit_code(outcome: Outcome) -> u8 {
     } else {
       needs_attention
     }
-    :missing => needs_attention
-    :failed(_) | :not_tried => upload_incomplete
+    :missing(_) => needs_attention
+    :all_missing | :failed(_) | :not_tried => upload_incomplete
   }
 }
 
@@ -59,7 +59,8 @@ fn main() -> u8 {
 
   // A failed upload exits with 3, whatever else needs attention, and 2 means that nothing was sent.
   claim every upload.upload_all(_, _) returned outcomes {
-    result != 2 and every outcome in outcomes { outcome is :uploaded(_) | :missing or result == 3 }
+    result != 2
+      and every outcome in outcomes { outcome is :uploaded(_) | :missing(_) or result == 3 }
   }
 
   // After an upload, it only exits with 0 or 1 once the report on that upload has been printed.

@@ -252,7 +252,8 @@ test "the report shows each highlight that was set aside, and each card that's g
 test "the report counts every highlight of a card that it couldn't place" {
   with_server(() => {
     card = entry(each("crops", "gone"), "[Seas] [will] [rise].", ["h1", "h2", "h3"])
-    run = upload_entries([card], [offline.Speech { name: "1AC", cards: [card.id] }])
+    other = entry("seas", "Seas rise.")
+    run = upload_entries([card, other], [offline.Speech { name: "1AC", cards: [card.id] }])
     expect run.exit_code == 1 and run.stdout.starts_with("Saved 0 of 3 highlights.\n")
     expect run.stdout.contains(", with 3 highlights still to place\n")
   })

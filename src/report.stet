@@ -42,8 +42,14 @@ pub fn write(markup: Markup, outcomes: [Outcome]) -> Text {
   saved = marked - tallies.values().sum(each => each.unsaved_highlights)
   times = markup.speeches.map(speech => time_line(speech, tallies, markup.words_per_minute))
   "Saved {saved} of {marked.with_noun("highlight", "highlights")}.\n"
+    + address_hint(outcomes)
     + section("Reading time at {markup.words_per_minute} words a minute", times)
     + section("Needs attention", attention)
+}
+
+fn address_hint(outcomes: [Outcome]) -> Text {
+  if not outcomes.any(outcome => outcome is :all_missing) { return "" }
+  "The server has none of this file's cards. Check EVIDENCE_URL.\n"
 }
 
 // The lines quote what teammates typed, which mustn't be able to control the terminal.
@@ -74,8 +80,9 @@ spec fn Tally.is_true_of(self, card: MarkedCard, outcome: Outcome, all: [Outcome
     :uploaded(receipt) => @unsaved_highlights == receipt.plan.set_aside.size
       and @words_now is some(words)
       and words == receipt.current.parts.sum(part => latest_count(all, part.id) else 0)
-    :missing => @unsaved_highlights == card.highlights.size and @words_now == 0
-    :failed(_) | :not_tried => @unsaved_highlights == card.highlights.size and @words_now is none
+    :missing(_) => @unsaved_highlights == card.highlights.size and @words_now == 0
+    :all_missing | :failed(_) | :not_tried =>
+      @unsaved_highlights == card.highlights.size and @words_now is none
   }
 }
 
@@ -99,8 +106,8 @@ fn tally(card: MarkedCard, outcome: Outcome, words_by_part: Map<Text, Size>) -> 
       words_now: receipt.current.parts.sum(part => words_by_part[part.id]),
       unsaved_highlights: receipt.plan.set_aside.size,
     }
-    :missing => Tally { words_offline, words_now: 0, unsaved_highlights: card.highlights.size }
-    :failed(_) | :not_tried => Tally {
+    :missing(_) => Tally { words_offline, words_now: 0, unsaved_highlights: card.highlights.size }
+    :all_missing | :failed(_) | :not_tried => Tally {
       words_offline,
       words_now: none,
       unsaved_highlights: card.highlights.size,
@@ -179,7 +186,8 @@ fn attention_lines(card: MarkedCard, outcome: Outcome) -> List<Text> {
       chars = card.text.char_list()
       receipt.plan.set_aside.flat_map(each => review_lines(card.id, chars, each, receipt.current))
     }
-    :missing => ["{card.id}: not uploaded, as the server has no such card"]
+    :missing(_) => ["{card.id}: not uploaded, as the server has no such card"]
+    :all_missing => ["{card.id}: not uploaded (the server answered 404)"]
     :failed(failure) => ["{card.id}: {describe(failure)}"]
     :not_tried => ["{card.id}: not tried, as the server had stopped answering"]
   }

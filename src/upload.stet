@@ -8,7 +8,8 @@ import ./quotation { Quotation }
 
 pub type Outcome =
   | uploaded(Receipt)
-  | missing  // The server has no such card.
+  | missing(got_only_404: Bool)  // The server has no such card.
+  | all_missing  // Every card got only a 404, so the server's address is probably wrong.
   | failed(Failure)
   | not_tried
 
@@ -76,12 +77,13 @@ pub fn upload_all(server: Server, markup: Markup) -> List<Outcome> {
     )
   }
 
+  if outcomes.all(outcome => outcome is :missing(true)) { return outcomes.map(_ => :all_missing) }
   outcomes
 }
 
 fn is_unanswered(outcome: Outcome) -> Bool {
   match outcome {
-    :uploaded(_) | :missing => false
+    :uploaded(_) | :missing(_) | :all_missing => false
     :failed(failure) => evidence.got_no_answer(failure.error)
     :not_tried => true
   }
@@ -124,13 +126,17 @@ fn upload_card(server: Server, debater: Str, marked: MarkedCard, listed: Set<Tex
   // Each save has a reading of its own, so a refused one is never just sent again.
   claim before Server.save(_, _, _) { Server.save.calls.size < quotation.gather.calls.size }
 
-  var saves = 0, is_in_doubt = false
+  var saves = 0, is_in_doubt = false, got_only_404 = true
   loop {
-    current = quotation.gather(marked.id, listed, id => server.card(id)) catch e {
+    current = quotation.gather(marked.id, listed, id => {
+      answer = server.card(id)
+      if answer is not :not_found { got_only_404 = false }
+      if answer is :found(card) { card } else { none }
+    }) catch e {
       return :failed(Failure { error: e, is_in_doubt })
     }
 
-    if current.parts.is_empty() { return :missing }
+    if current.parts.is_empty() { return :missing(got_only_404) }
 
     plan = Plan(debater, marked, current)
     if not plan.changes_nothing() {
