@@ -63,6 +63,9 @@ fn main() -> u8 {
       and every outcome in outcomes { outcome is :uploaded(_) | :missing(_) or result == 3 }
   }
 
+  // If the server had none of the cards that it was asked for, the upload has failed.
+  claim if Server.card called and upload.all_reads_got_404() { result == 3 }
+
   // After an upload, it only exits with 0 or 1 once the report on that upload has been printed.
   claim after upload.upload_all(_, uploaded) returned outcomes {
     result == 3 or any report.write(markup, reported) returned text {

@@ -38,6 +38,11 @@ const pause_between_saves: Duration = 500ms
 // several cards to stop the upload, so that one slow card can't block the rest for good.
 const max_unanswered_cards = 3
 
+// Says that each read of a card so far was answered, and with a 404.
+pub spec fn all_reads_got_404() -> Bool {
+  Server.card never failed and every Server.card(_, _) returned answer { answer is :not_found }
+}
+
 // Returns an outcome for each of the file's cards.
 pub fn upload_all(server: Server, markup: Markup) -> List<Outcome> {
   proved require markup.has_distinct_ids()
@@ -46,6 +51,10 @@ pub fn upload_all(server: Server, markup: Markup) -> List<Outcome> {
   claim every index, outcome in result {
     if outcome is :uploaded(receipt) { receipt.is_true_of(markup.debater, markup.cards[index]) }
   }
+
+  // The address is blamed for every card or for none, and just if the server gave only 404s.
+  claim every outcome in result { (outcome is :all_missing) == all_reads_got_404() }
+  claim if result.is_empty() { Server.card never called }
 
   // Uploading one entry never saves anything on another entry's card.
   claim before Server.save(_, _, changes) {
@@ -69,6 +78,9 @@ pub fn upload_all(server: Server, markup: Markup) -> List<Outcome> {
     invariant every index, outcome in outcomes {
       if outcome is :uploaded(receipt) { receipt.is_true_of(markup.debater, markup.cards[index]) }
     }
+
+    invariant every outcome in outcomes { outcome is not :all_missing }
+    invariant outcomes.all(outcome => outcome is :missing(true)) == all_reads_got_404()
 
     is_offline =
       outcomes.last_items(max_unanswered_cards).count(is_unanswered) == max_unanswered_cards
@@ -96,6 +108,8 @@ fn upload_card(server: Server, debater: Str, marked: MarkedCard, listed: Set<Tex
   proved require marked.has_distinct_ids()
 
   claim if result is :uploaded(receipt) { receipt.is_true_of(debater, marked) }
+  claim result is not :all_missing
+  claim (result is :missing(true)) == all_reads_got_404()
 
   // The debater is only told that nothing was uploaded if no save can have got through.
   claim if result is :failed(failure) and not failure.is_in_doubt {
@@ -126,17 +140,20 @@ fn upload_card(server: Server, debater: Str, marked: MarkedCard, listed: Set<Tex
   // Each save has a reading of its own, so a refused one is never just sent again.
   claim before Server.save(_, _, _) { Server.save.calls.size < quotation.gather.calls.size }
 
-  var saves = 0, is_in_doubt = false, got_only_404 = true
+  var saves = 0, is_in_doubt = false
   loop {
-    current = quotation.gather(marked.id, listed, id => {
-      answer = server.card(id)
-      if answer is not :not_found { got_only_404 = false }
-      if answer is :found(card) { card } else { none }
-    }) catch e {
+    // A card that has had a save was there when it was first read.
+    invariant (saves == 0) == all_reads_got_404()
+
+    current = {
+      answer = server.card(marked.id)
+      card = answer.card() else return :missing(saves == 0 and answer is :not_found)
+      quotation.gather(marked.id, listed, id => {
+        if id == marked.id { card } else { server.card(id).card() }
+      })
+    } catch e {
       return :failed(Failure { error: e, is_in_doubt })
     }
-
-    if current.parts.is_empty() { return :missing(got_only_404) }
 
     plan = Plan(debater, marked, current)
     if not plan.changes_nothing() {
