@@ -1,23 +1,7 @@
 # Notes
 
 ## Open questions about the spec
-- **Whose is a part that two entries were both split into, if neither came from the other?** The API
-  allows that, though a plain split can't make it. Here it's part of both, and is timed with both.
-  Leaving it out of each other entry would leave it in none, with its words in no speech's time. A
-  speech that lists both counts it twice.
-- **How is a highlight erased from both halves, if the file lists both?** An id can be in a file only
-  once, and `erased` doesn't reach another entry's card. So here it takes two uploads.
-- **Which server?** SPEC.md names no API and no file format, so README.md defines both. The save
-  covers all the parts of a split card at once, so that half of a highlight is never saved.
-- **Is "The" the same word as "the"?** Here it isn't, since "US" isn't "us". A teammate who
-  capitalizes a highlighted word sends that highlight to review. So does one who curls its apostrophe,
-  encodes its accent another way or takes an invisible character out of it.
-- **Is a hyphen at the end of a word part of it?** Here it isn't, since it's usually a dash. So the
-  rating "BBB-" is the same word as "BBB", and a highlight that ends with it can lose the minus.
-- **May a highlight step over a word that a teammate put inside it?** Here it may not, or "will not
-  collapse" would be read as "will collapse". It goes to review.
-- **Should a highlight follow a passage that was moved past others?** Here it doesn't, since the
-  speech would be read in another order. It goes to review, with the places where its words are.
+None.
 
 ## Rules that must always hold
 1. A moved highlight covers exactly the words that I marked, in the same order, and no others.
@@ -43,6 +27,15 @@
   an apostrophe, hyphen, period, raised point, comma or colon inside a word is part of it, and so are
   symbols such as $, % and ′. A hyphen or short dash straight before a number or a currency is its
   sign, as in -$5. In a script without spaces, a whole clause is one word.
+- A hyphen at the end of a word isn't part of it, since it's usually a dash. So the rating "BBB-" is
+  the same word as "BBB", and a highlight that ends with it can lose the minus.
+- "The" isn't the same word as "the", since "US" isn't "us". A teammate who capitalizes a highlighted
+  word sends that highlight to review. So does one who curls its apostrophe, encodes its accent another
+  way or takes an invisible character out of it.
+- A highlight never steps over a word that a teammate put inside it, or "will not collapse" would be
+  read as "will collapse". It goes to review.
+- A highlight doesn't follow a passage that was moved past others, since the speech would be read in
+  another order. It goes to review, with the places where its words are.
 - A highlight on part of a word stays on the same letters, and is read as the whole word.
   If it's set aside for having neither neighbor, the place that's listed has just those letters too.
 - On an edited card, a highlight loses any spaces and punctuation at its two ends.
@@ -58,8 +51,14 @@
 - Rule 11 takes a 404 for every read. A card that gets a 410, or that was read and then deleted before
   its save, shows that the address is right, and is reported as gone. A read that's tried again counts
   by its last answer.
+- A part that two entries were both split into, where neither came from the other, is part of both,
+  and is timed with both. A speech that lists both counts it twice.
+- Erasing a highlight from both halves of a card takes two uploads if the file lists both, since an id
+  can be in a file only once, and `erased` doesn't reach another entry's card.
 - If a card was split into both a listed card and a part with no entry, its upload fails while the
   listed card can't be read, since the part may belong to that one.
+- The server's API and the file's format are those in README.md. A save covers all the parts of a
+  split card at once, so that half of a highlight is never saved.
 - A save is tried up to five times, each from a new reading of the card. It isn't tried again if the
   server refuses it for good, or asks for a wait of over a minute.
 - If a split card needs no save, its parts' versions aren't checked. So a teammate's edit between two
@@ -69,3 +68,4 @@
 - The report shows at most five places for a highlight that was set aside.
 - A field that the file's format doesn't have is an error. One in the server's reply is ignored.
 - A card's upload fails if the server gives anyone's highlight on it a negative position.
+- A card of over 15,000 words needn't be quick.
