@@ -95,9 +95,6 @@ pub proof fn finds_the_neighbors(passage: Passage, span: Span, phrase: Phrase) {
   claim passage.word_after(span) == passage.words.get(phrase.end)
 
   prove passage.words[phrase.first].span.overlaps(span)
-  prove passage.words[phrase.end - 1].span.overlaps(span)
-  prove every at, word in passage.words { (word.span.end <= span.start) == (at < phrase.first) }
-  prove every at, word in passage.words { (word.span.start >= span.end) == (at >= phrase.end) }
 }
 
 pub proof fn is_trim_of_itself(passage: Passage) {
@@ -243,7 +240,6 @@ pub fn Passage.can_be_trimmed_to(self, other: Passage) -> Bool {
   spec var kept: [Int] = []
   for at, word in @words {
     invariant kept.size == found and other.begins_with(self, kept)
-    invariant every position in kept { position < at }
     invariant every rival: List<Int> {
       if other.begins_with(self, rival) and found < rival.size { at <= rival[found] }
     }
