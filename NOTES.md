@@ -1,15 +1,17 @@
 # Notes
 
 ## Open questions about the spec
-None.
+- If a highlight was saved earlier, and its answer now fits no place or several, should the saved copy
+  come off the card? For now it stays and counts toward the time, like that of any highlight that's set
+  aside, since none may be dropped unless the debater said so. So rule 12 is about what an upload saves.
 
 ## Rules that must always hold
 1. A moved highlight covers exactly the words that I marked, in the same order, and no others.
 2. If two places fit a highlight equally well, I'm asked. The command doesn't guess.
 3. My upload never changes a quotation or a teammate's highlights.
 4. Nothing is saved on a card that has changed since the command read it.
-5. None of my highlights goes missing silently. Each is saved, or I'm told that it needs review, or
-   I'm told that its card's upload failed.
+5. None of my highlights goes missing silently. Each is saved, or dropped by my answer, or I'm told
+   that it needs review, or I'm told that its card's upload failed.
 6. Uploading again is harmless. It never doubles a highlight.
 7. A speech's reading time counts every word that I have highlighted on its cards on the server, once
    for each time that it lists the card, and says so if it leaves out a highlight that still needs a
@@ -18,9 +20,14 @@ None.
    whatever the order of its cards.
 9. Uploading one entry never changes my highlights on another entry's card.
 10. A highlight of three words or fewer is never saved without one of its old neighbors, unless the
-    card was only trimmed.
+    card was only trimmed, or I marked it anew with a quote.
 11. If the server has none of my cards, I'm told that the upload failed, and I'm given no time for a
     speech that lists one.
+12. A highlight that I answered with a quote is saved only where that quote fits, and only if it fits
+    nowhere else. None is dropped unless I said so.
+13. Nothing that's already in my answers file is ever lost or changed.
+14. With the same answers, and no edits or failures in between, uploading again sends no save and adds
+    no question.
 
 ## Other rules
 - Spaces and punctuation separate words, and a change to them alone doesn't disturb a highlight. But
@@ -69,3 +76,17 @@ None.
 - A field that the file's format doesn't have is an error. One in the server's reply is ignored.
 - A card's upload fails if the server gives anyone's highlight on it a negative position.
 - A card of over 15,000 words needn't be quick.
+- In the answers file, a line begins with exactly the id, a colon and a space. Spaces around the answer
+  don't matter, `drop` is in lower case, and a `#` that's indented doesn't begin a comment.
+- The answers file is UTF-8, and may have a byte-order mark or CR LF. Questions are added with LF.
+- An id that begins with `#`, `"` or a byte-order mark, or that has a control character, is asked about
+  as a JSON string, as in `"#1": ?`. If a line could begin with either of two ids, such as `a` and
+  `a: b`, it's for the longer.
+- An id that's only in `erased` isn't one of the file's highlights, so a line for it is a mistake.
+- An answer counts for as long as its line is there. Without its `drop`, a highlight is uploaded again.
+- A card's own bracket inside a word ends that word, so a quote has "T he" for the card's "[T]he".
+- The answers file's comments show a control character or a direction mark as �, as the report does. A
+  word that's copied with that in it doesn't fit.
+- A highlight that gets a line while the upload is running isn't asked about. That answer is used by the
+  next upload.
+- A crash while questions are being added can leave part of a line, which the next run may refuse.
