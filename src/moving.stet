@@ -2,14 +2,16 @@
 import ./alignment { Aligner, Scores }
 import ./words { Passage, Phrase, Span, Word }
 
-pub table Doubt   | explanation: Str {
-  no_words        | "it covers no word"
-  changed         | "its words were cut or changed"
-  elsewhere       | "its words were cut, changed or moved, though the same words are elsewhere"
-  tied            | "more than one place fits equally well"
-  perhaps_cut     | "it's as likely that its words were cut as that these are the same ones"
-  perhaps_changed | "it's as likely that its words were changed as that these are the same ones"
-  stranded        | "it has neither of the words that were beside it"
+pub table Doubt    | explanation: Str {
+  no_words         | "it covers no word"
+  changed          | "its words were cut or changed"
+  elsewhere        | "its words were cut, changed or moved, though the same words are elsewhere"
+  tied             | "more than one place fits equally well"
+  perhaps_cut      | "it's as likely that its words were cut as that these are the same ones"
+  perhaps_changed  | "it's as likely that its words were changed as that these are the same ones"
+  stranded         | "it has neither of the words that were beside it"
+  answer_not_found | "its answer isn't in the card"
+  answer_tied      | "its answer fits more than one place"
 }
 
 // A highlight that's set aside comes with the places that a person might choose from.
@@ -233,7 +235,7 @@ fn choose(phrase: Phrase, places: [Phrase], scores: Scores) -> Choice {
 
 // Debaters often mark part of a word, such as the "nuc" of "nuclear". This leaves out the same
 // letters at each end of the new words as the highlight left out of the old ones.
-fn carry_over(
+pub fn carry_over(
   old_text: Passage,
   span: Span,
   phrase: Phrase,
