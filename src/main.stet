@@ -1,8 +1,9 @@
-// upload-highlights FILE
+// upload-highlights FILE [--answers PATH]
 //
 // EVIDENCE_URL says where the team's server is, and EVIDENCE_TOKEN is the debater's token.
 import cli
 import io
+import ./answering { Answers }
 import ./evidence { Server }
 import ./offline { Markup }
 import ./report
@@ -17,11 +18,13 @@ claim never uses Server.save except [upload.upload_all]
 // EVIDENCE_TOKEN.
 data Options {
   file: cli.File,  // the cards as they were marked offline, in JSON
+  // a text file for questions about highlights that are set aside, and your answers
+  answers: cli.File?,
 }
 
-Options is cli.Cli { file as "FILE" }
+Options is cli.Cli { file as "FILE", answers as "--answers PATH" }
 
-const all_saved: u8 = 0
+const all_settled: u8 = 0
 const needs_attention: u8 = 1
 const could_not_start: u8 = 2
 const upload_incomplete: u8 = 3
@@ -29,7 +32,7 @@ const upload_incomplete: u8 = 3
 fn exit_code(outcome: Outcome) -> u8 {
   match outcome {
     :uploaded(receipt) => if receipt.plan.set_aside.is_empty() {
-      all_saved
+      all_settled
     } else {
       needs_attention
     }
@@ -38,27 +41,38 @@ fn exit_code(outcome: Outcome) -> u8 {
   }
 }
 
-// Says that each of the file's highlights is on the server, on the words that were marked.
-spec fn are_all_saved(markup: Markup, outcomes: [Outcome]) -> Bool {
+// Says that each of the file's highlights is on the server, on the words that were marked or
+// quoted, or else was dropped by its answer.
+spec fn are_all_settled(markup: Markup, answers: Answers, outcomes: [Outcome]) -> Bool {
   outcomes.size == markup.cards.size and every index, card in markup.cards {
     outcomes[index] is :uploaded(receipt)
-      and receipt.is_true_of(markup.debater, card)
+      and receipt.is_true_of(markup.debater, card, answers)
       and every highlight in card.highlights {
-        receipt.plan.saves(markup.debater, Passage(card.text), highlight, receipt.current)
+        receipt.plan.settles(
+          markup.debater,
+          Passage(card.text),
+          highlight,
+          answers.to(highlight.id),
+          receipt.current,
+        )
       }
   }
 }
 
 fn main() -> u8 {
-  // Apart from --help, the command only exits with 0 if every highlight is saved.
+  // Apart from --help, the command only exits with 0 if every highlight is saved or dropped.
   claim if result == 0 {
     cli.read failed _ or any offline.parse(_) returned markup {
-      any upload.upload_all(_, _) returned outcomes { are_all_saved(markup, outcomes) }
+      any answering.read(_, _) returned answers {
+        any upload.upload_all(_, _, _) returned outcomes {
+          are_all_settled(markup, answers, outcomes)
+        }
+      }
     }
   }
 
   // A failed upload exits with 3, whatever else needs attention, and 2 means that nothing was sent.
-  claim every upload.upload_all(_, _) returned outcomes {
+  claim every upload.upload_all(_, _, _) returned outcomes {
     result != 2
       and every outcome in outcomes { outcome is :uploaded(_) | :missing(_) or result == 3 }
   }
@@ -67,7 +81,7 @@ fn main() -> u8 {
   claim if Server.card called and upload.all_reads_got_404() { result == 3 }
 
   // After an upload, it only exits with 0 or 1 once the report on that upload has been printed.
-  claim after upload.upload_all(_, uploaded) returned outcomes {
+  claim after upload.upload_all(_, uploaded, _) returned outcomes {
     result == 3 or any report.write(markup, reported) returned text {
       markup == uploaded and identical(reported, outcomes) and io.write_stdout(text) returned _
     }
@@ -78,12 +92,17 @@ fn main() -> u8 {
     return io.report(could_not_start, "can't read the highlights: {e}")
   }
 
+  answers_path = options.answers?.path()
+  answers = answering.read(answers_path, markup) catch e {
+    return io.report(could_not_start, "can't read the answers: {e}")
+  }
+
   server = Server.from_settings() catch e { return io.report(could_not_start, "{e}") }
 
-  outcomes = upload.upload_all(server, markup)
+  outcomes = upload.upload_all(server, markup, answers)
   io.write_stdout(report.write(markup, outcomes)) catch e {
     return io.report(upload_incomplete, "the report was lost, so upload again to see it: {e}")
   }
 
-  outcomes.map(exit_code).max() else all_saved
+  outcomes.map(exit_code).max() else all_settled
 }

@@ -1,7 +1,8 @@
 // Works out what to save for one marked card. Nothing here calls the server.
 import json { Json }
+import ./answering { Answer, Answers }
 import ./moving { Doubt, Move }
-import ./offline { Highlight, MarkedCard }
+import ./offline { Highlight, MarkedCard, Name }
 import ./quotation { Card, Part, Quotation, SavedHighlight }
 import ./words { Passage, Span, Word }
 
@@ -15,8 +16,14 @@ pub data SetAside { highlight: Highlight, doubt: Doubt, places: List<Span> }
 
 // There's a change for every part, even if it's empty, so that every part's version is checked. An
 // edit to one part can make a tie with a place in another. `moved` has a span of the whole
-// quotation for each highlight that isn't set aside, by its id.
-pub data Plan { changes: List<Change>, moved: Map<Text, Span>, set_aside: List<SetAside> }
+// quotation for each highlight that's saved, by its id, whether it moved by itself or by its
+// answer.
+pub data Plan {
+  changes: List<Change>,
+  moved: Map<Text, Span>,
+  dropped: List<Name>,
+  set_aside: List<SetAside>,
+}
 
 // Says that the plan names each part that was read, at the version that was read.
 pub spec fn Plan.is_based_on(self, current: Quotation) -> Bool {
@@ -47,7 +54,7 @@ spec fn Plan.leaves_pieces(self, debater: Str, id: Str, to: Span, current: Quota
 
 // Says that what the save leaves of the highlight reads, card by card, as the words that were
 // marked.
-pub spec fn Plan.saves(
+spec fn Plan.saves(
   self,
   debater: Str,
   old_text: Passage,
@@ -59,14 +66,47 @@ pub spec fn Plan.saves(
     and quotation.words_on_cards(current.parts, to) == old_text.words_under(highlight.span())
 }
 
+// Says that the save leaves nothing of the highlight on any part.
+spec fn Plan.drops(self, debater: Str, id: Str, current: Quotation) -> Bool {
+  @dropped.has(id) and @is_based_on(current) and every index, part in current.parts {
+    every span: Span { not @changes[index].leaves(part.card, debater, id, span) }
+  }
+}
+
+// Says that the highlight is saved or dropped as its answer says, or with no answer, that it's
+// saved on the words that were marked.
+pub spec fn Plan.settles(
+  self,
+  debater: Str,
+  old_text: Passage,
+  highlight: Highlight,
+  answer: Answer,
+  current: Quotation,
+) -> Bool {
+  match answer {
+    :unanswered => @saves(debater, old_text, highlight, current)
+    :drop => @drops(debater, highlight.id, current)
+    :quote(quote) => @moved.get(highlight.id) is some(to)
+      and @leaves_pieces(debater, highlight.id, to, current)
+      and quote.marks(current.passage, to)
+  }
+}
+
 pub spec fn Plan.sets_aside(self, highlight: Highlight) -> Bool {
   any review in @set_aside { review.highlight == highlight }
 }
 
-// Says that each of the entry's highlights is either saved or set aside, and not both.
-pub spec fn Plan.accounts_for(self, debater: Str, marked: MarkedCard, current: Quotation) -> Bool {
+// Says that each of the entry's highlights is either settled or set aside, and not both.
+pub spec fn Plan.accounts_for(
+  self,
+  debater: Str,
+  marked: MarkedCard,
+  answers: Answers,
+  current: Quotation,
+) -> Bool {
   every highlight in marked.highlights {
-    @saves(debater, Passage(marked.text), highlight, current) != @sets_aside(highlight)
+    @settles(debater, Passage(marked.text), highlight, answers.to(highlight.id), current)
+      != @sets_aside(highlight)
   }
 }
 
@@ -97,14 +137,14 @@ spec fn Change.puts_only(self, part: Part, debater: Str, moved: Map<Text, Span>)
   }
 }
 
-pub fn Plan.new(debater: Str, marked: MarkedCard, current: Quotation) -> Plan {
+pub fn Plan.new(debater: Str, marked: MarkedCard, answers: Answers, current: Quotation) -> Plan {
   proved require marked.has_distinct_ids()
   claim result.is_based_on(current)
-  claim result.accounts_for(debater, marked, current)
+  claim result.accounts_for(debater, marked, answers, current)
 
   // The highlights that move are the ones that `moves_for` moves, and go where it says.
-  claim moves_for(marked, current.passage).size == marked.highlights.size
-  claim every index, move in moves_for(marked, current.passage) {
+  claim moves_for(marked, answers, current.passage).size == marked.highlights.size
+  claim every index, move in moves_for(marked, answers, current.passage) {
     result.moved.get(marked.highlights[index].id) == move.destination()
   }
 
@@ -113,19 +153,30 @@ pub fn Plan.new(debater: Str, marked: MarkedCard, current: Quotation) -> Plan {
       and any highlight in marked.highlights { highlight.id == id }
   }
 
+  // A highlight is dropped just if the debater said so.
+  claim every id: Text {
+    result.dropped.has(id)
+      == (answers.to(id) is :drop and any highlight in marked.highlights { highlight.id == id })
+  }
+
   // A short highlight is never saved without one of its old neighbors, unless the card was only
-  // trimmed.
+  // trimmed, or the debater marked it anew.
   claim every highlight in marked.highlights {
-    if result.moved.get(highlight.id) is some(to) {
+    if result.moved.get(highlight.id) is some(to) and answers.to(highlight.id) is not :quote(_) {
       moving.keeps_context(Passage(marked.text), highlight.span(), current.passage, to)
     }
   }
 
-  claim result.set_aside.size + result.moved.size == marked.highlights.size
+  claim result.set_aside.size + result.moved.size + result.dropped.size == marked.highlights.size
 
   claim every index, change in result.changes {
     change.puts_only(current.parts[index], debater, result.moved)
-      and change.removes_just(current.parts[index], debater, result.moved, marked.erased)
+      and change.removes_just(
+        current.parts[index],
+        debater,
+        result.moved,
+        marked.erased + result.dropped,
+      )
   }
 
   // Whatever the debater saved earlier is left alone if the file doesn't name it, or it's set
@@ -140,9 +191,9 @@ pub fn Plan.new(debater: Str, marked: MarkedCard, current: Quotation) -> Plan {
     }
   }
 
-  moves = moves_for(marked, current.passage)
+  moves = moves_for(marked, answers, current.passage)
 
-  var moved = Map<Text, Span>(), set_aside = List<SetAside>()
+  var moved = Map<Text, Span>(), dropped = List<Name>(), set_aside = List<SetAside>()
   for index, highlight in marked.highlights {
     invariant every done in 0..index {
       moved.get(marked.highlights[done].id) == moves[done].destination()
@@ -152,38 +203,59 @@ pub fn Plan.new(debater: Str, marked: MarkedCard, current: Quotation) -> Plan {
       any done in 0..index { marked.highlights[done].id == id }
     }
 
+    invariant every id: Text {
+      dropped.has(id)
+        == any done in 0..index { marked.highlights[done].id == id and moves[done] is :dropped }
+    }
+
     invariant every done in 0..index {
-      moves[done] is :moved(_)
+      moves[done] is not :set_aside(_, _)
         or any review in set_aside { review.highlight == marked.highlights[done] }
     }
 
     invariant every review in set_aside {
       any done in 0..index {
-        review.highlight == marked.highlights[done] and moves[done] is not :moved(_)
+        review.highlight == marked.highlights[done] and moves[done] is :set_aside(_, _)
       }
     }
 
-    invariant set_aside.size + moved.size == index
+    invariant set_aside.size + moved.size + dropped.size == index
 
     match moves[index] {
       :moved(span) => moved[highlight.id] = span
+      :dropped => dropped.push(highlight.id)
       :set_aside(doubt, places) => set_aside.push(SetAside { highlight, doubt, places })
     }
   }
 
-  changes = current.parts.map(part => change_for(part, debater, moved, marked.erased))
-  Plan { changes, moved, set_aside }
+  erased = marked.erased + dropped
+  changes = current.parts.map(part => change_for(part, debater, moved, erased))
+  Plan { changes, moved, dropped, set_aside }
 }
 
-fn moves_for(marked: MarkedCard, current: Passage) -> List<Move> {
+// An answer decides what happens to its highlight, even if that could have moved by itself.
+fn moves_for(marked: MarkedCard, answers: Answers, current: Passage) -> List<Move> {
   claim result.size == marked.highlights.size
   claim every index, highlight in marked.highlights {
-    moving.keeps_words(Passage(marked.text), highlight.span(), current, result[index])
-      and moving.never_guesses(Passage(marked.text), highlight.span(), current, result[index])
+    match answers.to(highlight.id) {
+      :unanswered => moving.keeps_words(
+        Passage(marked.text),
+        highlight.span(),
+        current,
+        result[index],
+      ) and moving.never_guesses(Passage(marked.text), highlight.span(), current, result[index])
+      :drop => result[index] is :dropped
+      :quote(quote) => quote.leads_to(current, result[index])
+    }
   }
 
   spans = marked.highlights.map(highlight => highlight.span())
-  moving.move_all(Passage(marked.text), spans, current)
+  unaided = moving.move_all(Passage(marked.text), spans, current)
+  List.filled_by(spans.size, index => match answers.to(marked.highlights[index].id) {
+    :unanswered => unaided[index]
+    :drop => :dropped
+    :quote(quote) => quote.find_in(current)
+  })
 }
 
 fn change_for(part: Part, debater: Str, moved: Map<Text, Span>, erased: [Text]) -> Change {
@@ -245,21 +317,22 @@ spec fn Plan.was_saved(
     }
 }
 
-// Once a plan is saved, the same entry leaves nothing more to send.
+// Once a plan is saved, the same entry and answers leave nothing more to send.
 pub proof fn second_plan_is_empty(
   debater: Str,
   marked: MarkedCard,
+  answers: Answers,
   earlier: Quotation,
   later: Quotation,
 ) {
   require marked.has_distinct_ids()
-  claim if Plan(debater, marked, earlier) returns first
-      and Plan(debater, marked, later) returns second {
+  claim if Plan(debater, marked, answers, earlier) returns first
+      and Plan(debater, marked, answers, later) returns second {
     if first.was_saved(debater, marked, earlier, later) { second.changes_nothing() }
   }
 
-  if Plan(debater, marked, earlier) returns first
-      and Plan(debater, marked, later) returns second
+  if Plan(debater, marked, answers, earlier) returns first
+      and Plan(debater, marked, answers, later) returns second
       and first.was_saved(debater, marked, earlier, later) {
     // The text is the same, so each highlight goes where it went before.
     prove every highlight in marked.highlights {
@@ -285,7 +358,7 @@ pub proof fn second_plan_is_empty(
           earlier.parts[index],
           debater,
           first.moved,
-          marked.erased,
+          marked.erased + first.dropped,
         )
         prove first.moved.get(id) == second.moved.get(id)
 

@@ -16,7 +16,7 @@ fn saved(debater: Str, id: Str, start: Size, end: Size) -> SavedHighlight {
 
 test "a moved highlight is saved against the version that was read" {
   current = one_card("seas rise")
-  plan = Plan("ana", marked_card(), current)
+  plan = Plan("ana", marked_card(), Answers(), current)
   put: List<Highlight> = [Highlight { id: "h1", start: 0, end: 9 }]
   expect plan.changes == [Change { card: "a", version: 7, put, remove: [] }]
   expect plan.set_aside.is_empty() and plan.words_to_read("ana", current).values() == [2]
@@ -29,7 +29,7 @@ test "a highlight across a split goes on both cards, and comes off one that lost
     ("c", Card { version: 3, text: "rise" }),
     ("d", Card { version: 4, text: "fast" }),
   ])
-  plan = Plan("ana", marked_card(), current)
+  plan = Plan("ana", marked_card(), Answers(), current)
   put: List<Highlight> = [Highlight { id: "h1", start: 0, end: 4 }]
   expect plan.changes == [
     Change { card: "a", version: 1, put: [], remove: ["h1"] },
@@ -41,32 +41,32 @@ test "a highlight across a split goes on both cards, and comes off one that lost
 }
 
 test "a highlight that's already saved isn't sent again" {
-  expect Plan("ana", marked_card(), one_card("seas rise", [saved("ana", "h1", 0, 9)]))
+  expect Plan("ana", marked_card(), Answers(), one_card("seas rise", [saved("ana", "h1", 0, 9)]))
     .changes_nothing()
 }
 
 test "a highlight is sent again if the server has a second copy of it on other words" {
   current = one_card("seas rise fast", [saved("ana", "h1", 0, 9), saved("ana", "h1", 10, 14)])
-  plan = Plan("ana", marked_card(), current)
+  plan = Plan("ana", marked_card(), Answers(), current)
   expect plan.changes[0].put == [Highlight { id: "h1", start: 0, end: 9 }]
   expect plan.words_to_read("ana", current).values() == [2]
 }
 
 test "a teammate's highlight isn't mistaken for the debater's, even with the same id" {
   current = one_card("seas rise fast", [saved("ben", "h1", 0, 9), saved("ben", "h2", 10, 14)])
-  plan = Plan("ana", marked_card(erased: ["h2"]), current)
+  plan = Plan("ana", marked_card(erased: ["h2"]), Answers(), current)
   expect plan.changes[0].put.size == 1 and plan.changes[0].remove.is_empty()
   expect plan.words_to_read("ana", current).values() == [2]
 }
 
 test "the debater's earlier highlights stay, and are read, unless they were erased" {
   current = one_card("The seas rise fast", [saved("ana", "h2", 0, 8), saved("ana", "h3", 14, 18)])
-  plan = Plan("ana", marked_card(erased: ["h3", "never saved"]), current)
+  plan = Plan("ana", marked_card(erased: ["h3", "never saved"]), Answers(), current)
   expect plan.changes[0].remove == ["h3"] and plan.words_to_read("ana", current).values() == [3]
 }
 
 test "a highlight that's set aside changes nothing, even if it was saved before" {
-  plan = Plan("ana", marked_card(), one_card("seas rose", [saved("ana", "h1", 0, 9)]))
+  plan = Plan("ana", marked_card(), Answers(), one_card("seas rose", [saved("ana", "h1", 0, 9)]))
   expect plan.changes_nothing()
   expect plan.set_aside.map(each => (each.highlight.id, each.doubt)) == [("h1", Doubt.changed)]
 }
@@ -102,7 +102,7 @@ test "each highlight is set aside or sent with its own words, and a second plan 
   marked = MarkedCard { id: "a", text: model.text_of(old_text), highlights }
   teammates = highlights.map(each => saved("ben", each.id, 0, 1))
   cards = parts.map(part => Card { version: 1, text: model.text_of(part), highlights: teammates })
-  plan = Plan("ana", marked, Quotation(cards.map(card => ("a", card))))
+  plan = Plan("ana", marked, Answers(), Quotation(cards.map(card => ("a", card))))
   after = List.filled_by(cards.size, at => carry_out(plan.changes[at], cards[at]))
 
   for highlight in highlights {
@@ -119,5 +119,5 @@ test "each highlight is set aside or sent with its own words, and a second plan 
     }
   }
 
-  expect Plan("ana", marked, Quotation(after.map(card => ("a", card)))).changes_nothing()
+  expect Plan("ana", marked, Answers(), Quotation(after.map(card => ("a", card)))).changes_nothing()
 }

@@ -39,12 +39,18 @@ pub fn write(markup: Markup, outcomes: [Outcome]) -> Text {
   }
 
   marked = markup.cards.sum(card => card.highlights.size)
-  saved = marked - tallies.values().sum(each => each.unsaved_highlights)
+  dropped = outcomes.sum(dropped_count)
+  saved = marked - dropped - tallies.values().sum(each => each.unsaved_highlights)
+  and_dropped = if dropped == 0 { "" } else { ", and dropped {dropped}" }
   times = markup.speeches.map(speech => time_line(speech, tallies, markup.words_per_minute))
-  "Saved {saved} of {marked.with_noun("highlight", "highlights")}.\n"
+  "Saved {saved} of {marked.with_noun("highlight", "highlights")}{and_dropped}.\n"
     + address_hint(outcomes)
     + section("Reading time at {markup.words_per_minute} words a minute", times)
     + section("Needs attention", attention)
+}
+
+fn dropped_count(outcome: Outcome) -> Size {
+  if outcome is :uploaded(receipt) { receipt.plan.dropped.size } else { 0 }
 }
 
 fn address_hint(outcomes: [Outcome]) -> Text {
@@ -74,7 +80,7 @@ spec fn latest_count(outcomes: [Outcome], part: Str) -> Size? {
 }
 
 // Says that the tally has the words on all of the entry's parts, and each highlight that wasn't
-// saved.
+// saved or dropped.
 spec fn Tally.is_true_of(self, card: MarkedCard, outcome: Outcome, all: [Outcome]) -> Bool {
   match outcome {
     :uploaded(receipt) => @unsaved_highlights == receipt.plan.set_aside.size

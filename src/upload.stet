@@ -1,6 +1,7 @@
 // Uploads each card's highlights: reads the card, plans the changes and saves them.
 import error
 import tasks
+import ./answering { Answers }
 import ./evidence { Server }
 import ./offline { MarkedCard, Markup }
 import ./plan { Plan }
@@ -16,11 +17,11 @@ pub type Outcome =
 // `words_to_read` has a count for each part, by its id.
 pub data Receipt { current: Quotation, plan: Plan, words_to_read: Map<Text, Size> }
 
-// Says that the receipt is for a reading of this entry's card, that its plan saves or sets aside
+// Says that the receipt is for a reading of this entry's card, that its plan settles or sets aside
 // each highlight, and that the server accepted the plan or already had all of it.
-pub spec fn Receipt.is_true_of(self, debater: Str, marked: MarkedCard) -> Bool {
+pub spec fn Receipt.is_true_of(self, debater: Str, marked: MarkedCard, answers: Answers) -> Bool {
   (any quotation.gather(id, _, _) returned reading { id == marked.id and reading == @current })
-    and @plan.accounts_for(debater, marked, @current)
+    and @plan.accounts_for(debater, marked, answers, @current)
     and @plan.has_counts(debater, @current, @words_to_read)
     and (@plan.changes_nothing()
       or any Server.save(_, name, changes) returned _ {
@@ -44,12 +45,14 @@ pub spec fn all_reads_got_404() -> Bool {
 }
 
 // Returns an outcome for each of the file's cards.
-pub fn upload_all(server: Server, markup: Markup) -> List<Outcome> {
+pub fn upload_all(server: Server, markup: Markup, answers: Answers) -> List<Outcome> {
   proved require markup.has_distinct_ids()
 
   claim result.size == markup.cards.size
   claim every index, outcome in result {
-    if outcome is :uploaded(receipt) { receipt.is_true_of(markup.debater, markup.cards[index]) }
+    if outcome is :uploaded(receipt) {
+      receipt.is_true_of(markup.debater, markup.cards[index], answers)
+    }
   }
 
   // The address is blamed for every card or for none, and just if the server gave only 404s.
@@ -58,7 +61,7 @@ pub fn upload_all(server: Server, markup: Markup) -> List<Outcome> {
 
   // Uploading one entry never saves anything on another entry's card.
   claim before Server.save(_, _, changes) {
-    last Plan.new(_, entry, _) returned _ and every change in changes {
+    last Plan.new(_, entry, _, _) returned _ and every change in changes {
       change.card == entry.id or not markup.cards.any(other => other.id == change.card)
     }
   }
@@ -76,7 +79,9 @@ pub fn upload_all(server: Server, markup: Markup) -> List<Outcome> {
   for done, card in markup.cards {
     invariant outcomes.size == done
     invariant every index, outcome in outcomes {
-      if outcome is :uploaded(receipt) { receipt.is_true_of(markup.debater, markup.cards[index]) }
+      if outcome is :uploaded(receipt) {
+        receipt.is_true_of(markup.debater, markup.cards[index], answers)
+      }
     }
 
     invariant every outcome in outcomes { outcome is not :all_missing }
@@ -85,7 +90,11 @@ pub fn upload_all(server: Server, markup: Markup) -> List<Outcome> {
     is_offline =
       outcomes.last_items(max_unanswered_cards).count(is_unanswered) == max_unanswered_cards
     outcomes.push(
-      if is_offline { :not_tried } else { upload_card(server, markup.debater, card, listed) }
+      if is_offline {
+        :not_tried
+      } else {
+        upload_card(server, markup.debater, card, answers, listed)
+      }
     )
   }
 
@@ -104,10 +113,16 @@ fn is_unanswered(outcome: Outcome) -> Bool {
 // Each try starts from a new reading of the card, and aligns it with the offline text again. That
 // deals with a teammate's edit, and with a lost reply too, since a save that did get through leaves
 // nothing to change.
-fn upload_card(server: Server, debater: Str, marked: MarkedCard, listed: Set<Text>) -> Outcome {
+fn upload_card(
+  server: Server,
+  debater: Str,
+  marked: MarkedCard,
+  answers: Answers,
+  listed: Set<Text>,
+) -> Outcome {
   proved require marked.has_distinct_ids()
 
-  claim if result is :uploaded(receipt) { receipt.is_true_of(debater, marked) }
+  claim if result is :uploaded(receipt) { receipt.is_true_of(debater, marked, answers) }
   claim result is not :all_missing
   claim (result is :missing(true)) == all_reads_got_404()
 
@@ -118,14 +133,15 @@ fn upload_card(server: Server, debater: Str, marked: MarkedCard, listed: Set<Tex
 
   // Only the latest plan is saved, and only in this debater's name.
   claim before Server.save(_, name, changes) {
-    name == debater and last Plan.new(_, _, _) returned planned and planned.changes == changes
+    name == debater and last Plan.new(_, _, _, _) returned planned and planned.changes == changes
   }
 
-  // That plan was made from this entry and the latest reading of its card.
+  // That plan was made from this entry, these answers and the latest reading of its card.
   claim before Server.save(_, _, _) {
-    last Plan.new(name, entry, current) returned _
+    last Plan.new(name, entry, given, current) returned _
       and name == debater
       and entry == marked
+      and identical(given, answers)
       and last quotation.gather(id, others, _) returned reading
       and id == marked.id
       and identical(others, listed)
@@ -155,7 +171,7 @@ fn upload_card(server: Server, debater: Str, marked: MarkedCard, listed: Set<Tex
       return :failed(Failure { error: e, is_in_doubt })
     }
 
-    plan = Plan(debater, marked, current)
+    plan = Plan(debater, marked, answers, current)
     if not plan.changes_nothing() {
       saves += 1
       server.save(debater, plan.changes) catch e {
