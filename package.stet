@@ -4,5 +4,6 @@ stet 55 sha384:26ddffcae810c9e652173bd82c143449b901fbec22662ef3d37be99e9c436ea6b
 limits src/main.stet
   may run nothing
   may connect to $EVIDENCE_URL with EVIDENCE_TOKEN
-  may read $1, $--answers
+  may read $1
+  may edit $--answers
   only src/evidence may use network

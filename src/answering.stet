@@ -13,6 +13,9 @@ pub fn Answers.new() -> Answers { Answers {} }
 
 pub fn Answers.to(self, id: Str) -> Answer { @by_id.get(id) else :unanswered }
 
+// Returns the ids that have a line, even if it's only a question.
+pub fn Answers.ids(self) -> Set<Text> { Set.of(@by_id.keys()) }
+
 table Problem   | message: LogLine {
   no_colon      | "expected ID: ANSWER"
   unknown_id    | "the offline file has no highlight with this id"
@@ -50,6 +53,13 @@ pub fn parse(contents: Str, markup: Markup) -> Answers {
   }
 
   Answers { by_id }
+}
+
+// Returns the ids that have a line, in a file that may be half edited.
+pub fn ids_in(contents: Str, markup: Markup) -> Set<Text> {
+  ids = ids_by_spelling(markup)
+  lines = contents.lines().filter(line => not is_ignored(line))
+  Set.of(lines.filter_map(line => cut_id(line, ids)?.0))
 }
 
 fn is_ignored(line: Str) -> Bool { line.starts_with("#") or unicode.trim(line).is_empty() }

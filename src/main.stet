@@ -4,6 +4,7 @@
 import cli
 import io
 import ./answering { Answers }
+import ./asking
 import ./evidence { Server }
 import ./offline { Markup }
 import ./report
@@ -100,9 +101,16 @@ fn main() -> u8 {
   server = Server.from_settings() catch e { return io.report(could_not_start, "{e}") }
 
   outcomes = upload.upload_all(server, markup, answers)
+  var code = outcomes.map(exit_code).max() else all_settled
+  if answers_path is some(path) {
+    asking.ask(path, markup, answers, outcomes) catch e {
+      code = io.report(upload_incomplete, "can't add the questions: {e}")
+    }
+  }
+
   io.write_stdout(report.write(markup, outcomes)) catch e {
     return io.report(upload_incomplete, "the report was lost, so upload again to see it: {e}")
   }
 
-  outcomes.map(exit_code).max() else all_settled
+  code
 }

@@ -208,7 +208,12 @@ fn describe(failure: Failure) -> Text {
 // A common word can be in hundreds of places.
 const max_places_shown = 5
 
-fn review_lines(card: Str, old_chars: [Char], review: SetAside, current: Quotation) -> List<Text> {
+pub fn review_lines(
+  card: Str,
+  old_chars: [Char],
+  review: SetAside,
+  current: Quotation,
+) -> List<Text> {
   claim result.size > 0 and result[0].starts_with("{card}, highlight {review.highlight.id}: ")
 
   var lines: List<Text> = [
@@ -240,6 +245,6 @@ fn excerpt(chars: [Char], span: Span) -> Text {
   "{opening}{one_line(before)}[{one_line(chars[span.start..span.end])}]{one_line(after)}{closing}"
 }
 
-fn one_line(chars: [Char]) -> Text {
+pub fn one_line(chars: [Char]) -> Text {
   Text.from_chars(chars.map(char => if char.is_space() { ' ' } else { char }))
 }
