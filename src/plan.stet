@@ -154,7 +154,7 @@ pub fn Plan.new(debater: Str, marked: MarkedCard, answers: Answers, current: Quo
   }
 
   // A highlight is dropped just if the debater said so.
-  claim every id: Text {
+  claim every id: Name {
     result.dropped.has(id)
       == (answers.to(id) is :drop and any highlight in marked.highlights { highlight.id == id })
   }
@@ -203,7 +203,7 @@ pub fn Plan.new(debater: Str, marked: MarkedCard, answers: Answers, current: Quo
       any done in 0..index { marked.highlights[done].id == id }
     }
 
-    invariant every id: Text {
+    invariant every id: Name {
       dropped.has(id)
         == any done in 0..index { marked.highlights[done].id == id and moves[done] is :dropped }
     }
@@ -361,6 +361,9 @@ pub proof fn second_plan_is_empty(
           marked.erased + first.dropped,
         )
         prove first.moved.get(id) == second.moved.get(id)
+        prove marked.names(id)
+        prove (marked.erased + first.dropped).any(each => each == id)
+          == (marked.erased + second.dropped).any(each => each == id)
 
         prove every span: Span { not later.parts[index].card.has_highlight(debater, id, span) }
         prove every saved in later.parts[index].card.highlights {
