@@ -37,6 +37,21 @@ fn question_lines(markup: Markup, outcomes: [Outcome], known: Set<Text>) -> List
 }
 
 fn entry_lines(card: MarkedCard, outcome: Outcome, known: Set<Text>) -> List<Text> {
+  // There's a question for each highlight that's set aside and has no line, and the rest are
+  // comments.
+  claim if outcome is :uploaded(receipt) {
+    (every review in receipt.plan.set_aside {
+      known.has(review.highlight.id) or result.has(question(review))
+    })
+      and every line in result {
+        line.starts_with("#") or any review in receipt.plan.set_aside {
+          not known.has(review.highlight.id) and line == question(review)
+        }
+      }
+  } else {
+    result.is_empty()
+  }
+
   :uploaded(receipt) = outcome else return []
   reviews = receipt.plan.set_aside.filter(review => not known.has(review.highlight.id))
   if reviews.is_empty() { return [] }

@@ -15,6 +15,10 @@ import ./words { Passage }
 claim never uses network except [Server.card, Server.save]
 claim never uses Server.save except [upload.upload_all]
 
+// A file is only ever read, or added to at its end.
+claim never uses files except [files.read, io.open_appender, io.Appender.add, io.Appender.sync]
+claim never uses io.open_appender except [asking.ask]
+
 // Uploads a debater's offline highlights to the server at EVIDENCE_URL, signed in by
 // EVIDENCE_TOKEN.
 data Options {
@@ -77,6 +81,16 @@ fn main() -> u8 {
     result != 2
       and every outcome in outcomes { outcome is :uploaded(_) | :missing(_) or result == 3 }
   }
+
+  // The upload follows the answers that were read, so nothing is sent if they can't be.
+  claim before upload.upload_all(_, uploaded, followed) {
+    last answering.read(_, markup) returned answers
+      and markup == uploaded
+      and identical(answers, followed)
+  }
+
+  // If the questions can't be written, the exit code is 3.
+  claim if asking.ask failed _ { result == 3 }
 
   // If the server had none of the cards that it was asked for, the upload has failed.
   claim if Server.card called and upload.all_reads_got_404() { result == 3 }
