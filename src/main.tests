@@ -509,10 +509,11 @@ const both_speeches: List<offline.Speech> = [
 fn upload_entries(
   cards: [offline.MarkedCard],
   speeches: [offline.Speech] = both_speeches,
+  options: Str = "",
 ) -> CommandResult {
   markup = offline.Markup { debater: "ana", words_per_minute: 60, cards, speeches }
   write_file("ana.json", json.encode(markup))
-  run_command("ana.json")
+  run_command("ana.json{options}")
 }
 
 fn with_halves(story: fn()) {
@@ -1206,7 +1207,7 @@ test "whatever fails, the debater's answers are kept" {
   })
 }
 
-// ## Any splits, and any file
+// ## Any splits, any file and any answers
 
 // A card has a word for each entry to mark, and no word is on two cards. So c's text is
 // "ca cb cc cd ce", and entry b's highlight "cb" is on that card's second word.
@@ -1225,11 +1226,14 @@ fn mark_on(card: Id, entry: Id) -> Mark {
 // What an entry does with its highlight on one card's word.
 type Action = keep | mark | erase
 
+// What the answers file says about that highlight. A quote is of the entry's word on any card.
+type Reply = no_line | question | drop | quote(Id)
+
 // `has_earlier` means that each card begins with a piece of each of the entry's highlights.
-data Habit { actions: [Action; 5], has_earlier: Bool }
+data Habit { actions: [Action; 5], replies: [Reply; 5], has_earlier: Bool }
 
 // The splits may make a loop, or name a card twice. The file has an entry for each of `listed`.
-data Season { split_into: [Ids; 5], listed: Ids, habits: [Habit; 5] }
+data Season { split_into: [Ids; 5], listed: Ids, habits: [Habit; 5], has_answers: Bool }
 
 // Lists the card and all that it was split into, in reading order, without entering `stops`.
 fn Season.follow(self, card: Id, stops: [Id], edit found: List<Id>) {
@@ -1265,6 +1269,37 @@ fn Season.file_entry(self, id: Id) -> offline.MarkedCard {
   offline.MarkedCard { ..entry(id.name, text, ids), erased }
 }
 
+// The cards whose word the entry has a highlight on, in the file's order.
+fn Season.marked_cards(self, entry: Id) -> List<Id> {
+  @reach(entry).filter(card => @habits[Int(entry)].actions[Int(card)] is :mark)
+}
+
+fn Season.reply(self, entry: Id, card: Id) -> Reply {
+  is_asked = @has_answers and @marked_cards(entry).has(card)
+  if is_asked { @habits[Int(entry)].replies[Int(card)] } else { :no_line }
+}
+
+fn Season.answer_lines(self, entry: Id) -> List<Text> {
+  Id.all.filter_map(card => match @reply(entry, card) {
+    :no_line => none
+    :question => "{highlight_id(card, entry)}: ?\n"
+    :drop => "{highlight_id(card, entry)}: drop\n"
+    :quote(other) => "{highlight_id(card, entry)}: [{highlight_id(other, entry)}]\n"
+  })
+}
+
+// Returns the card where the entry's highlight on this card's word is saved, if it is.
+fn Season.destination(self, entry: Id, card: Id) -> Id? {
+  if not @marked_cards(entry).has(card) { return none }
+  to = match @reply(entry, card) {
+    :no_line | :question => card
+    :drop => return none
+    :quote(other) => other
+  }
+
+  if @parts(entry).has(to) { to } else { none }
+}
+
 fn Season.marks_before(self, card: Id) -> List<Mark> {
   Id.all.filter(entry => @habits[Int(entry)].has_earlier).flat_map(entry => {
     Id.all.map(other => Mark { ..mark_on(card, entry), id: highlight_id(other, entry) })
@@ -1274,17 +1309,17 @@ fn Season.marks_before(self, card: Id) -> List<Mark> {
 fn Season.marks_after(self, card: Id) -> List<Mark> {
   var marks = @marks_before(card)
   for entry in @listed {
-    parts = @parts(entry)
-    if not parts.has(card) { continue }
+    if not @parts(entry).has(card) { continue }
 
     for other in Id.all {
       action = @habits[Int(entry)].actions[Int(other)]
-      is_moved = action is :mark and parts.has(other)
-      if is_moved or action is :erase {
-        marks.retain(mark => mark.id != highlight_id(other, entry))
+      id = highlight_id(other, entry)
+      to = @destination(entry, other)
+      if to is not none or action is :erase or @reply(entry, other) is :drop {
+        marks.retain(mark => mark.id != id)
       }
 
-      if is_moved and other == card { marks.push(mark_on(card, entry)) }
+      if to == card { marks.push(Mark { ..mark_on(card, entry), id }) }
     }
   }
 
@@ -1295,11 +1330,16 @@ fn Season.words_to_read(self, entry: Id) -> Int {
   @parts(entry).sum(card => Set.of(@marks_after(card).map(mark => mark.start)).size)
 }
 
-// The highlights whose words are on a card that isn't one of the entry's parts.
-fn Season.set_aside(self, entry: Id) -> List<offline.Name> {
-  @reach(entry)
-    .filter(card => @habits[Int(entry)].actions[Int(card)] is :mark and not @parts(entry).has(card))
-    .map(card => highlight_id(card, entry))
+// The highlights whose words, or whose quotes, are on a card that isn't one of the entry's parts.
+fn Season.set_aside(self, entry: Id) -> List<Id> {
+  @marked_cards(entry)
+    .filter(card => @destination(entry, card) is none and @reply(entry, card) is not :drop)
+}
+
+fn Season.questions(self, entry: Id) -> List<Text> {
+  @set_aside(entry)
+    .filter(card => @has_answers and @reply(entry, card) is :no_line)
+    .map(card => "{highlight_id(card, entry)}: ?")
 }
 
 fn expect_upload_as_modeled(season: Season) {
@@ -1316,17 +1356,24 @@ fn expect_upload_as_modeled(season: Season) {
     cards = listed.map(id => season.file_entry(id))
     named = speeches.map(((name, ids)) => offline.Speech { name, cards: ids.map(id => id.name) })
 
-    first = upload_entries(cards, named)
+    answers = listed.flat_map(id => season.answer_lines(id)).join("")
+    write_file("answers.txt", answers)
+    options = if season.has_answers { " --answers answers.txt" } else { "" }
+
+    first = upload_entries(cards, named, options)
     for card in Id.all {
       expect Peers.cards[card.name].highlights.sorted_by(mark => mark.id[..])
         == season.marks_after(card).sorted_by(mark => mark.id[..])
     }
 
-    reviews =
-      listed.flat_map(id => season.set_aside(id).map(each => "{id.name}, highlight {each}: "))
+    reviews = listed.flat_map(
+      id => season.set_aside(id).map(card => "{id.name}, highlight {highlight_id(card, id)}: ")
+    )
+    dropped = listed.sum(id => Id.all.count(card => season.reply(id, card) is :drop))
     total = cards.sum(card => card.highlights.size)
     expect first.exit_code == if reviews.is_empty() { 0 } else { 1 }
-    expect first.stdout.starts_with("Saved {total - reviews.size} of {total} highlight")
+    expect first.stdout.starts_with("Saved {total - dropped - reviews.size} of {total} highlight")
+    expect first.stdout.contains(", and dropped {dropped}.\n") == (dropped > 0)
     expect first.stdout.count(", highlight ") == reviews.size
     expect reviews.all(review => first.stdout.contains(review))
 
@@ -1337,9 +1384,15 @@ fn expect_upload_as_modeled(season: Season) {
       )
     }
 
+    asked = answers_file()
+    added = asked.strip_prefix(answers) else panic("an answer was lost")
+    expect added.lines().filter(line => not line.starts_with("#")).join("\n")
+      == listed.flat_map(id => season.questions(id)).join("\n")
+    expect added.count(" now: ") == listed.count(id => not season.questions(id).is_empty())
+
     since = checkpoint()
-    expect upload_entries(cards, named) == first
-    expect since.outgoing_calls("POST").is_empty()
+    expect upload_entries(cards, named, options) == first
+    expect since.outgoing_calls("POST").is_empty() and answers_file() == asked
   })
 }
 
