@@ -1,5 +1,5 @@
 #!/usr/bin/env python3
-# Runs README.md's example through the built program, over a real socket.
+# Runs README.md's examples through the built program, over a real socket.
 import json
 import os
 import pathlib
@@ -11,10 +11,14 @@ sys.path.insert(0, str(project / "demo"))
 import server
 
 
-def upload(**settings):
+def upload(*options, **settings):
     env = {**os.environ, "EVIDENCE_URL": os.environ["URL"], "EVIDENCE_TOKEN": "demo-ana", **settings}
-    command = [os.environ["PROGRAM"], project / "demo/ana.json"]
+    command = [os.environ["PROGRAM"], project / "demo/ana.json", *options]
     return subprocess.run(command, env=env, capture_output=True, encoding="utf-8")
+
+
+def is_in_readme(text):
+    return f"```text\n{text}```" in (project / "README.md").read_text(encoding="utf-8")
 
 
 def marked(card, debater):
@@ -35,9 +39,28 @@ assert run.returncode == 3 and "Check EVIDENCE_URL." in run.stdout and "0:00" no
 for _ in range(2):
     run = upload()
     assert run.returncode == 1 and run.stderr == "", run
-    assert f"```text\n{run.stdout}```" in (project / "README.md").read_text(encoding="utf-8"), run.stdout
+    assert is_in_readme(run.stdout), run.stdout
     assert marked(cards["seas"], "ana") == ["seas will rise a meter", "by 2100,"]
     assert marked(cards["cities"], "ana") == ["and coastal cities will flood"]
     assert marked(cards["crops"], "ana") == ["Heat ruins harvests"]
     assert marked(cards["seas"], "ben") == ["seas will rise"]
     assert [card["version"] for card in cards.values()] == [5, 2, 10]
+
+run = upload("--answers", "no such folder/answers.txt")
+assert run.returncode == 3 and is_in_readme(run.stdout), run
+
+answers = pathlib.Path("answers.txt")
+run = upload("--answers", answers)
+asked = answers.read_text(encoding="utf-8")
+assert run.returncode == 1 and is_in_readme(run.stdout) and is_in_readme(asked), (run, asked)
+
+replies = {"h4: ?\n": "h4: drop\n", "h5: ?\n": "h5: Rich states [act now]\n"}
+assert is_in_readme("".join(replies.values()))
+answered = "".join(replies.get(line, line) for line in asked.splitlines(keepends=True))
+answers.write_text(answered, encoding="utf-8")
+for _ in range(2):
+    run = upload("--answers", answers)
+    assert run.returncode == 0 and run.stderr == "" and is_in_readme(run.stdout), run
+    assert answers.read_text(encoding="utf-8") == answered
+    assert marked(cards["crops"], "ana") == ["Heat ruins harvests", "act now"]
+    assert [card["version"] for card in cards.values()] == [5, 2, 11]

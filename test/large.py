@@ -66,15 +66,30 @@ add_card("report", int(sys.argv[1]) if sys.argv[1:] else 15_000)
 pathlib.Path("ana.json").write_text(json.dumps({"debater": "ana", "words_per_minute": 300, "cards": marked_cards}))
 server.start(cards, int(os.environ["PORT"]))
 env = {**os.environ, "EVIDENCE_URL": os.environ["URL"], "EVIDENCE_TOKEN": "demo-ana"}
-started = time.monotonic()
-run = subprocess.run([os.environ["PROGRAM"], "ana.json"], env=env, capture_output=True, encoding="utf-8")
-print(f"{time.monotonic() - started:.1f} s: {run.stdout.partition('.')[0]}, of which {len(truth)} survived")
-assert run.returncode == 1, (run.stdout[-1000:], run.stderr)
 
-saved = {}
-for part, card in cards.items():
-    for each in card["highlights"]:
-        saved.setdefault(each["id"], []).append((part, each["start"], each["end"]))
+
+def upload(exit_code, *options):
+    """Returns the run, and the pieces of each highlight that the server has after it."""
+    started = time.monotonic()
+    run = subprocess.run([os.environ["PROGRAM"], "ana.json", *options], env=env, capture_output=True, encoding="utf-8")
+    print(f"{time.monotonic() - started:.1f} s: {run.stdout.partition('.')[0]}; {len(truth)} survived")
+    assert run.returncode == exit_code, (run.stdout[-1000:], run.stderr)
+
+    saved = {}
+    for part, card in cards.items():
+        for each in card["highlights"]:
+            saved.setdefault(each["id"], []).append((part, each["start"], each["end"]))
+    return run, saved
+
+
+def true_pieces(id):
+    ends = {}
+    for part, (start, end) in truth.get(id, []):
+        ends.setdefault(part, [start, end])[1] = end
+    return [(part, start, end) for part, (start, end) in ends.items()]
+
+
+run, saved = upload(1)
 
 # Each highlight is either saved or reported.
 reported = {line.split()[2].rstrip(":") for line in run.stdout.splitlines() if ", highlight " in line}
@@ -82,10 +97,28 @@ assert sorted([*saved, *reported]) == sorted(each["id"] for card in marked_cards
 
 # Each one that's saved is on the very words that were marked.
 for id, pieces in saved.items():
-    ends = {}
-    for part, (start, end) in truth.get(id, []):
-        ends.setdefault(part, [start, end])[1] = end
-    assert pieces == [(part, start, end) for part, (start, end) in ends.items()], (id, pieces, ends)
+    assert pieces == true_pieces(id), (id, pieces, true_pieces(id))
 
 # Few that survived are set aside.
 assert len(saved) >= 0.995 * len(truth)
+
+# Each one that's set aside is asked about.
+answers = pathlib.Path("answers.txt")
+assert upload(1, "--answers", answers)[0].stdout == run.stdout
+questions = [line for line in answers.read_text(encoding="utf-8").splitlines() if not line.startswith("#")]
+assert sorted(questions) == sorted(f"{id}: ?" for id in reported)
+
+
+def answer(id):
+    """Quotes a highlight that survived, with enough on each side to fit only there, and drops any other."""
+    if not (pieces := true_pieces(id)):
+        return "drop"
+    (first, start, _), (last, _, end) = pieces[0], pieces[-1]
+    inside = " ".join(cards[part]["text"][start:end] for part, start, end in pieces)
+    return f"…{cards[first]['text'][:start][-60:]}[{inside}]{cards[last]['text'][end:][:60]}…"
+
+
+# With an answer for every highlight, all that survived are saved.
+lines = [f"{id}: {answer(id)}\n" for id in [*saved, *reported]]
+answers.write_text("".join(lines), encoding="utf-8")
+assert upload(0, "--answers", answers)[1] == {id: true_pieces(id) for id in truth}
