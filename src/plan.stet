@@ -361,7 +361,6 @@ pub proof fn second_plan_is_empty(
           marked.erased + first.dropped,
         )
         prove first.moved.get(id) == second.moved.get(id)
-        prove marked.names(id)
         prove (marked.erased + first.dropped).any(each => each == id)
           == (marked.erased + second.dropped).any(each => each == id)
 
