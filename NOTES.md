@@ -1,9 +1,10 @@
 # Notes
 
 ## Open questions about the spec
-- If a highlight was saved earlier, and its answer now fits no place or several, should the saved copy
-  come off the card? For now it stays and counts toward the time, like that of any highlight that's set
-  aside, since none may be dropped unless the debater said so. So rule 12 is about what an upload saves.
+- Should `--speech` also upload an entry that it leaves out, if that shares a part with one of the
+  speech's? For now it doesn't, since only reading every card could find such an entry. So the speech's
+  time counts what's on the shared part now, as rule 7 says, and can change when the other entry is
+  uploaded. For rule 8, that save counts as an edit.
 
 ## Rules that must always hold
 1. A moved highlight covers exactly the words that I marked, in the same order, and no others.
@@ -11,7 +12,8 @@
 3. My upload never changes a quotation or a teammate's highlights.
 4. Nothing is saved on a card that has changed since the command read it.
 5. None of my highlights goes missing silently. Each is saved, or dropped by my answer, or I'm told
-   that it needs review, or I'm told that its card's upload failed.
+   that it needs review, or I'm told that its card's upload failed, or its card is counted as left out
+   by `--speech`.
 6. Uploading again is harmless. It never doubles a highlight.
 7. A speech's reading time counts every word that I have highlighted on its cards on the server, once
    for each time that it lists the card, and says so if it leaves out a highlight that still needs a
@@ -21,13 +23,16 @@
 9. Uploading one entry never changes my highlights on another entry's card.
 10. A highlight of three words or fewer is never saved without one of its old neighbors, unless the
     card was only trimmed, or I marked it anew with a quote.
-11. If the server has none of my cards, I'm told that the upload failed, and I'm given no time for a
-    speech that lists one.
+11. If the server has none of the cards that I'm uploading, I'm told that the upload failed, and I'm
+    given no time for a speech that lists one.
 12. A highlight that I answered with a quote is saved only where that quote fits, and only if it fits
     nowhere else. None is dropped unless I said so.
 13. Nothing that's already in my answers file is ever lost or changed.
 14. With the same answers, and no edits or failures in between, uploading again sends no save and adds
     no question.
+15. With `--speech`, each highlight on the speech's cards is saved, or dropped by my answer, or reported
+    to me.
+16. If I mistype the speech's name, nothing is sent or written.
 
 ## Other rules
 - Spaces and punctuation separate words, and a change to them alone doesn't disturb a highlight. But
@@ -83,6 +88,8 @@
   as a JSON string, as in `"#1": ?`. If a line could begin with either of two ids, such as `a` and
   `a: b`, it's for the longer.
 - An id that's only in `erased` isn't one of the file's highlights, so a line for it is a mistake.
+- If a highlight was saved earlier, and its answer now fits no place or several, the saved copy stays
+  and counts toward the time. Rule 12 is about what an upload saves.
 - An answer counts for as long as its line is there. Without its `drop`, a highlight is uploaded again.
 - A card's own bracket inside a word ends that word, so a quote has "T he" for the card's "[T]he".
 - The answers file's comments show a control character or a direction mark as �, as the report does. A
@@ -90,3 +97,7 @@
 - A highlight that gets a line while the upload is running isn't asked about. That answer is used by the
   next upload.
 - A crash while questions are being added can leave part of a line, which the next run may refuse.
+- An entry that `--speech` leaves out still stands by itself, as rule 9 needs. Its card is only read if
+  one of the speech's was split into both it and a part with no entry, to see whose that part is.
+- Two speeches may have the same name, so long as `--speech` doesn't ask for that one.
+- The argument after `--speech` is the name, even if it begins with a dash.
