@@ -2,24 +2,26 @@
 import io
 import printf
 import ./answering { Answers }
-import ./offline { MarkedCard, Markup }
+import ./offline { MarkedCard }
 import ./plan { SetAside }
 import ./report
+import ./selection { Selection }
 import ./upload { Outcome }
 
-// `answers` are those that were read before the upload. `outcomes` has one for each of the file's
+// `answers` are those that were read before the upload. `outcomes` has one for each of the selected
 // cards.
-pub fn ask(path: Path, markup: Markup, answers: Answers, outcomes: [Outcome]) {
-  require outcomes.size == markup.cards.size
+pub fn ask(path: Path, selected: Selection, answers: Answers, outcomes: [Outcome]) {
+  require outcomes.size == selected.cards.size
 
   // Opening the file would create it.
-  if question_lines(markup, outcomes, answers.ids()).is_empty() { return }
+  if question_lines(selected, outcomes, answers.ids()).is_empty() { return }
 
   // The debater or another run may have added a line during the upload, and a second line for its
   // id would be a mistake. So the file is read again, while other runs wait.
   var appender = io.open_appender(path)
   contents = appender.file.read_all()
-  lines = question_lines(markup, outcomes, answering.ids_in(contents.utf8_lossy(), markup))
+  known = answering.ids_in(contents.utf8_lossy(), selected.markup)
+  lines = question_lines(selected, outcomes, known)
   if lines.is_empty() { return }
 
   line_break = if contents.is_empty() or contents.ends_with("\n") { "" } else { "\n" }
@@ -28,11 +30,11 @@ pub fn ask(path: Path, markup: Markup, answers: Answers, outcomes: [Outcome]) {
 }
 
 // `known` has the ids that already have a line.
-fn question_lines(markup: Markup, outcomes: [Outcome], known: Set<Text>) -> List<Text> {
-  require outcomes.size == markup.cards.size
+fn question_lines(selected: Selection, outcomes: [Outcome], known: Set<Text>) -> List<Text> {
+  require outcomes.size == selected.cards.size
 
   var lines = List<Text>()
-  for index, card in markup.cards { lines.append(entry_lines(card, outcomes[index], known)) }
+  for index, card in selected.cards { lines.append(entry_lines(card, outcomes[index], known)) }
   lines
 }
 

@@ -1,4 +1,4 @@
-// upload-highlights FILE [--answers PATH]
+// upload-highlights FILE [--answers PATH] [--speech NAME]
 //
 // EVIDENCE_URL says where the team's server is, and EVIDENCE_TOKEN is the debater's token.
 import cli
@@ -6,8 +6,9 @@ import io
 import ./answering { Answers }
 import ./asking
 import ./evidence { Server }
-import ./offline { Markup }
+import ./offline
 import ./report
+import ./selection { Selection }
 import ./upload { Outcome }
 import ./words { Passage }
 
@@ -25,9 +26,12 @@ data Options {
   file: cli.File,  // the cards as they were marked offline, in JSON
   // a text file for questions about highlights that are set aside, and your answers
   answers: cli.File?,
+  speech: cli.AnyText?,  // upload only the cards of the speech with this name
 }
 
-Options is cli.Cli { file as "FILE", answers as "--answers PATH" }
+Options is cli.Cli {
+  file as "FILE", answers as "--answers PATH", speech as "--speech NAME"
+}
 
 const all_settled: u8 = 0
 const needs_attention: u8 = 1
@@ -46,15 +50,15 @@ fn exit_code(outcome: Outcome) -> u8 {
   }
 }
 
-// Says that each of the file's highlights is on the server, on the words that were marked or
-// quoted, or else was dropped by its answer.
-spec fn are_all_settled(markup: Markup, answers: Answers, outcomes: [Outcome]) -> Bool {
-  outcomes.size == markup.cards.size and every index, card in markup.cards {
+// Says that each selected card's highlights are on the server, on the words that were marked or
+// quoted, or else were dropped by their answers.
+spec fn are_all_settled(selected: Selection, answers: Answers, outcomes: [Outcome]) -> Bool {
+  outcomes.size == selected.cards.size and every index, card in selected.cards {
     outcomes[index] is :uploaded(receipt)
-      and receipt.is_true_of(markup.debater, card, answers)
+      and receipt.is_true_of(selected.markup.debater, card, answers)
       and every highlight in card.highlights {
         receipt.plan.settles(
-          markup.debater,
+          selected.markup.debater,
           Passage(card.text),
           highlight,
           answers.to(highlight.id),
@@ -65,15 +69,17 @@ spec fn are_all_settled(markup: Markup, answers: Answers, outcomes: [Outcome]) -
 }
 
 fn main() -> u8 {
-  // Apart from --help, the command only exits with 0 if every highlight is saved or dropped.
+  // Apart from --help, the command only exits with 0 if every selected highlight is saved or
+  // dropped.
   claim if result == 0 {
-    cli.read failed _ or any offline.parse(_) returned markup {
-      any answering.read(_, _) returned answers {
-        any upload.upload_all(_, _, _) returned outcomes {
-          are_all_settled(markup, answers, outcomes)
+    cli.read failed _
+      or any Selection.new(_, _) returned selected {
+        any answering.read(_, _) returned answers {
+          any upload.upload_all(_, _, _) returned outcomes {
+            are_all_settled(selected, answers, outcomes)
+          }
         }
       }
-    }
   }
 
   // A failed upload exits with 3, whatever else needs attention, and 2 means that nothing was sent.
@@ -85,7 +91,7 @@ fn main() -> u8 {
   // The upload follows the answers that were read, so nothing is sent if they can't be.
   claim before upload.upload_all(_, uploaded, followed) {
     last answering.read(_, markup) returned answers
-      and markup == uploaded
+      and markup == uploaded.markup
       and identical(answers, followed)
   }
 
@@ -97,14 +103,18 @@ fn main() -> u8 {
 
   // After an upload, it only exits with 0 or 1 once the report on that upload has been printed.
   claim after upload.upload_all(_, uploaded, _) returned outcomes {
-    result == 3 or any report.write(markup, reported) returned text {
-      markup == uploaded and identical(reported, outcomes) and io.write_stdout(text) returned _
+    result == 3 or any report.write(selected, reported) returned text {
+      selected == uploaded and identical(reported, outcomes) and io.write_stdout(text) returned _
     }
   }
 
   options = cli.read<Options>("upload-highlights") catch e { return cli.report(e) }
   markup = offline.parse(io.read(options.file.path())) catch e {
     return io.report(could_not_start, "can't read the highlights: {e}")
+  }
+
+  selected = Selection(markup, options.speech?.text()) catch e {
+    return io.report(could_not_start, "{e}")
   }
 
   answers_path = options.answers?.path()
@@ -114,15 +124,15 @@ fn main() -> u8 {
 
   server = Server.from_settings() catch e { return io.report(could_not_start, "{e}") }
 
-  outcomes = upload.upload_all(server, markup, answers)
+  outcomes = upload.upload_all(server, selected, answers)
   var code = outcomes.map(exit_code).max() else all_settled
   if answers_path is some(path) {
-    asking.ask(path, markup, answers, outcomes) catch e {
+    asking.ask(path, selected, answers, outcomes) catch e {
       code = io.report(upload_incomplete, "can't add the questions: {e}")
     }
   }
 
-  io.write_stdout(report.write(markup, outcomes)) catch e {
+  io.write_stdout(report.write(selected, outcomes)) catch e {
     return io.report(upload_incomplete, "the report was lost, so upload again to see it: {e}")
   }
 

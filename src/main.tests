@@ -1207,6 +1207,199 @@ test "whatever fails, the debater's answers are kept" {
   })
 }
 
+// ## Uploading one speech
+
+fn three_entries() -> List<offline.MarkedCard> {
+  [
+    entry("a", "[Seas rise] fast.", ["h1"]),
+    entry("b", "Wheat [yields will collapse] soon.", ["h2"]),
+    entry("c", "Leaders must [act now].", ["h3"]),
+  ]
+}
+
+const three_speeches: List<offline.Speech> = [
+  offline.Speech { name: "1AC", cards: ["a", "b"] },
+  offline.Speech { name: "2AC", cards: ["c", "a", "c"] },
+  offline.Speech { name: "1AR", cards: [] },
+]
+
+// Only b's highlight can't move by itself.
+fn with_three_cards(story: fn()) {
+  with_server(() => {
+    Peers.store("a", StoredCard { text: "Update: Seas rise fast." })
+    Peers.store("b", StoredCard { text: "Wheat yields may collapse soon." })
+    Peers.store("c", StoredCard { text: "Leaders must act now." })
+    story()
+  })
+}
+
+fn upload_three(options: Str, speeches: [offline.Speech] = three_speeches) -> CommandResult {
+  upload_entries(three_entries(), speeches, " {options}")
+}
+
+fn paths_called(since: scenarios.Checkpoint) -> List<Text> {
+  since.outgoing_calls("").map(call => "{call.text.words().list()[1]}")
+}
+
+const report_on_2ac = """
+  Saved 2 of 2 highlights.
+  Left out 1 other card.
+
+  Reading time at 60 words a minute
+    2AC: 0:06 for 6 words (offline 0:06)
+
+  """
+
+test "only a speech's entries are uploaded, each once, in the file's order" {
+  with_three_cards(() => {
+    first = checkpoint()
+    expect upload_three("--speech 2AC") == CommandResult { stdout: report_on_2ac }
+    expect paths_called(first) == ["/cards/a", "/highlights", "/cards/c", "/highlights"]
+    expect saved_on("a") == ["h1 8-17"] and saved_on("c") == ["h3 13-20"]
+    expect not first.outgoing_calls("POST").any(call => call.body.contains(`"b"`))
+
+    since = checkpoint()
+    expect upload_three("--speech 2AC") == CommandResult { stdout: report_on_2ac }
+    expect upload_three("") == CommandResult {
+      exit_code: 1,
+      stdout: """
+        Saved 2 of 3 highlights.
+
+        Reading time at 60 words a minute
+          1AC: 0:02 for 2 words (offline 0:05), with 1 highlight still to place
+          2AC: 0:06 for 6 words (offline 0:06)
+          1AR: 0:00 for 0 words (offline 0:00)
+
+        Needs attention
+          b, highlight h2: its words were cut or changed
+            offline: Wheat [yields will collapse] soon.
+
+        """,
+    }
+
+    expect since.outgoing_calls("POST").is_empty()
+  })
+}
+
+test "a speech's split cards are followed" {
+  with_three_cards(() => {
+    Peers.store("a", StoredCard { text: "Seas", split_into: ["d"] })
+    Peers.store("d", StoredCard { text: "rise fast." })
+    expect upload_three("--speech 2AC") == CommandResult { stdout: report_on_2ac }
+    expect saved_on("a") == ["h1 0-4"] and saved_on("d") == ["h1 0-4"]
+  })
+}
+
+test "an entry that's left out still stands by itself" {
+  with_halves(() => {
+    Peers.mark("crops", "h1", 0, 15)
+    since = checkpoint()
+    run = upload_entries([unsplit_entry(), crops_entry()], both_speeches, " --speech 2AC")
+    expect run.exit_code == 1 and run.stdout.contains("2AC: 0:03 for 3 words (offline 0:06), with")
+    expect run.stdout.contains("seas, highlight h2: its words were cut or changed\n")
+    expect saved_on("seas") == ["h1 4-18"] and saved_on("crops") == ["h1 0-15"]
+    expect paths_called(since) == ["/cards/seas", "/highlights"]
+  })
+}
+
+test "if every card of the speech gets a 404, the report says to check the address" {
+  with_server(() => {
+    Peers.store("b", StoredCard { text: "Wheat yields may collapse soon." })
+    expect upload_three("--speech 2AC") == CommandResult {
+      exit_code: 3,
+      stdout: """
+        Saved 0 of 2 highlights.
+        Left out 1 other card.
+        The server has none of this speech's cards. Check EVIDENCE_URL.
+
+        Reading time at 60 words a minute
+          2AC: unknown until c is uploaded
+
+        Needs attention
+          a: not uploaded (the server answered 404)
+          c: not uploaded (the server answered 404)
+
+        """,
+    }
+
+    Peers.store("a", StoredCard { text: "Update: Seas rise fast." })
+    run = upload_three("--speech 2AC")
+    expect run.exit_code == 1 and saved_on("a") == ["h1 8-17"]
+    expect run.stdout.ends_with("\n  c: not uploaded, as the server has no such card\n")
+    expect not run.stdout.contains("EVIDENCE_URL")
+  })
+}
+
+test "a speech that lists every entry leaves none out" {
+  with_server(() => {
+    run = upload_three("--speech all", [offline.Speech { name: "all", cards: ["c", "b", "a"] }])
+    expect run.exit_code == 3
+      and run.stdout.lines()[..3] == [
+        "Saved 0 of 3 highlights.",
+        "The server has none of this speech's cards. Check EVIDENCE_URL.",
+        "",
+      ]
+  })
+}
+
+test "a speech with no cards sends no request" {
+  with_three_cards(() => {
+    since = checkpoint()
+    expect upload_three("--speech 1AR") == CommandResult {
+      stdout: """
+        Saved 0 of 0 highlights.
+        Left out 3 other cards.
+
+        Reading time at 60 words a minute
+          1AR: 0:00 for 0 words (offline 0:00)
+
+        """,
+    }
+
+    expect paths_called(since).is_empty()
+  })
+}
+
+test "unless the name is that of exactly one speech, nothing is sent or written" {
+  (name, stderr) = each(
+    ("2ac", "no speech is named 2ac\n"),
+    ("'1AC '", "no speech is named \"1AC \"\n"),
+    ("''", "no speech is named \"\"\n"),
+    ("Réplique", "no speech is named \"Réplique\"\n"),
+    ("2AC", "more than one speech is named 2AC\n"),
+  )
+  with_three_cards(() => {
+    speeches = three_speeches + [offline.Speech { name: "2AC", cards: ["b"] }]
+    since = checkpoint()
+    expect upload_three("--speech {name} --answers answers.txt", speeches)
+      == CommandResult { exit_code: 2, stderr }
+    expect paths_called(since).is_empty() and read_file("answers.txt") is none
+  })
+}
+
+test "a speech can be asked for whatever its name is" {
+  name = each("2AC vs. Réplique", "-neg", "--help", "1ac")
+  with_three_cards(() => {
+    speeches = three_speeches + [offline.Speech { ..three_speeches[1], name }]
+    expect upload_three("--speech '{name}'", speeches)
+      == CommandResult { stdout: report_on_2ac.replace("2AC", name) }
+  })
+}
+
+test "a mistake in an entry that's left out is still a mistake" {
+  with_three_cards(() => {
+    var cards = three_entries()
+    cards[1].highlights[0].end = 33
+    since = checkpoint()
+    expect upload_entries(cards, three_speeches, " --speech 2AC") == CommandResult {
+      exit_code: 2,
+      stderr: "can't read the highlights: the highlight h2 needs start < end <= 32\n",
+    }
+
+    expect paths_called(since).is_empty()
+  })
+}
+
 // ## Any splits, any file and any answers
 
 // A card has a word for each entry to mark, and no word is on two cards. So c's text is

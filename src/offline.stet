@@ -41,9 +41,9 @@ pub data Markup {
 }
 
 // What the proofs about an upload and its report rely on.
-pub spec fn Markup.has_distinct_ids(self) -> Bool {
-  every index, card in @cards {
-    card.has_distinct_ids() and every earlier in 0..index { @cards[earlier].id != card.id }
+pub spec fn have_distinct_ids(cards: [MarkedCard]) -> Bool {
+  every index, card in cards {
+    card.has_distinct_ids() and every earlier in 0..index { cards[earlier].id != card.id }
   }
 }
 
@@ -78,7 +78,7 @@ pub Mistake is Shown {
 
 // An unknown field is refused, or a misspelled "highlights" would upload nothing and succeed.
 pub fn parse(contents: [u8]) -> Markup {
-  claim if succeeds { result.has_distinct_ids() }
+  claim if succeeds { have_distinct_ids(result.cards) }
 
   // So one entry can't undo what another saved, even on a part that they share.
   claim if succeeds { result.shares_no_id(result.cards.size) }

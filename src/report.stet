@@ -1,20 +1,21 @@
 // What the debater is told after an upload.
 import printf
 import ./evidence
-import ./offline { MarkedCard, Markup, Pace, Speech }
+import ./offline { MarkedCard, Pace, Speech }
 import ./plan { SetAside }
 import ./quotation { Quotation }
+import ./selection { Selection }
 import ./upload { Failure, Outcome }
 import ./words { Passage, Span }
 
-// `outcomes` has one for each of the file's cards.
-pub fn write(markup: Markup, outcomes: [Outcome]) -> Text {
-  require outcomes.size == markup.cards.size
-  proved require markup.has_distinct_ids()
+// `outcomes` has one for each of the selected cards.
+pub fn write(selected: Selection, outcomes: [Outcome]) -> Text {
+  require outcomes.size == selected.cards.size
+  proved require offline.have_distinct_ids(selected.cards)
 
   // Each speech is timed at the debater's pace, from a tally of what happened to each entry.
   claim before time_line(_, tallies, pace) {
-    pace == markup.words_per_minute and every index, card in markup.cards {
+    pace == selected.markup.words_per_minute and every index, card in selected.cards {
       tallies.get(card.id) is some(found) and found.is_true_of(card, outcomes[index], outcomes)
     }
   }
@@ -22,30 +23,32 @@ pub fn write(markup: Markup, outcomes: [Outcome]) -> Text {
   // The report ends with what needs attention, and that leaves nothing out.
   claim last section(_, lines) returned ending
     and result.ends_with(ending)
-    and every index, card in markup.cards { reports(lines, card.id, outcomes[index]) }
+    and every index, card in selected.cards { reports(lines, card.id, outcomes[index]) }
 
   words_by_part = latest_counts(outcomes)
   var tallies = Map<Text, Tally>(), attention = List<Text>()
-  for index, card in markup.cards {
+  for index, card in selected.cards {
     invariant every done in 0..index {
-      tallies.get(markup.cards[done].id) is some(found)
-        and found.is_true_of(markup.cards[done], outcomes[done], outcomes)
+      tallies.get(selected.cards[done].id) is some(found)
+        and found.is_true_of(selected.cards[done], outcomes[done], outcomes)
     }
 
-    invariant every done in 0..index { reports(attention, markup.cards[done].id, outcomes[done]) }
+    invariant every done in 0..index { reports(attention, selected.cards[done].id, outcomes[done]) }
 
     tallies[card.id] = tally(card, outcomes[index], words_by_part)
     attention.append(attention_lines(card, outcomes[index]))
   }
 
-  marked = markup.cards.sum(card => card.highlights.size)
+  marked = selected.cards.sum(card => card.highlights.size)
   dropped = outcomes.sum(dropped_count)
   saved = marked - dropped - tallies.values().sum(each => each.unsaved_highlights)
   and_dropped = if dropped == 0 { "" } else { ", and dropped {dropped}" }
-  times = markup.speeches.map(speech => time_line(speech, tallies, markup.words_per_minute))
+  pace = selected.markup.words_per_minute
+  times = selected.speeches().map(speech => time_line(speech, tallies, pace))
   "Saved {saved} of {marked.with_noun("highlight", "highlights")}{and_dropped}.\n"
-    + address_hint(outcomes)
-    + section("Reading time at {markup.words_per_minute} words a minute", times)
+    + left_out_line(selected.left_out_count())
+    + address_hint(selected, outcomes)
+    + section("Reading time at {pace} words a minute", times)
     + section("Needs attention", attention)
 }
 
@@ -53,9 +56,14 @@ fn dropped_count(outcome: Outcome) -> Size {
   if outcome is :uploaded(receipt) { receipt.plan.dropped.size } else { 0 }
 }
 
-fn address_hint(outcomes: [Outcome]) -> Text {
+fn left_out_line(count: Int) -> Text {
+  if count == 0 { "" } else { "Left out {count.with_noun("other card", "other cards")}.\n" }
+}
+
+fn address_hint(selected: Selection, outcomes: [Outcome]) -> Text {
   if not outcomes.any(outcome => outcome is :all_missing) { return "" }
-  "The server has none of this file's cards. Check EVIDENCE_URL.\n"
+  whose = if selected.speech is none { "file's" } else { "speech's" }
+  "The server has none of this {whose} cards. Check EVIDENCE_URL.\n"
 }
 
 // The lines quote what teammates typed, which mustn't be able to control the terminal.
@@ -138,7 +146,7 @@ fn time_line(speech: Speech, tallies: Map<Text, Tally>, pace: Pace) -> Text {
 
   var words_offline: Size = 0, words_now: Size = 0, unsaved = 0
   for id in speech.cards {
-    card = tallies.get(id) else panic("a speech's cards are all in the file")
+    card = tallies.get(id) else panic("a selected speech's cards are all selected")
     words_now += card.words_now else return "{speech.name}: unknown until {id} is uploaded"
     words_offline += card.words_offline
     unsaved += card.unsaved_highlights

@@ -3,9 +3,10 @@ import error
 import tasks
 import ./answering { Answers }
 import ./evidence { Server }
-import ./offline { MarkedCard, Markup }
+import ./offline { MarkedCard }
 import ./plan { Plan }
 import ./quotation { Quotation }
+import ./selection { Selection }
 
 pub type Outcome =
   | uploaded(Receipt)
@@ -44,14 +45,14 @@ pub spec fn all_reads_got_404() -> Bool {
   Server.card never failed and every Server.card(_, _) returned answer { answer is :not_found }
 }
 
-// Returns an outcome for each of the file's cards.
-pub fn upload_all(server: Server, markup: Markup, answers: Answers) -> List<Outcome> {
-  proved require markup.has_distinct_ids()
+// Returns an outcome for each of the selected cards.
+pub fn upload_all(server: Server, selected: Selection, answers: Answers) -> List<Outcome> {
+  proved require offline.have_distinct_ids(selected.cards)
 
-  claim result.size == markup.cards.size
+  claim result.size == selected.cards.size
   claim every index, outcome in result {
     if outcome is :uploaded(receipt) {
-      receipt.is_true_of(markup.debater, markup.cards[index], answers)
+      receipt.is_true_of(selected.markup.debater, selected.cards[index], answers)
     }
   }
 
@@ -62,25 +63,25 @@ pub fn upload_all(server: Server, markup: Markup, answers: Answers) -> List<Outc
   // Uploading one entry never saves anything on another entry's card.
   claim before Server.save(_, _, changes) {
     last Plan.new(_, entry, _, _) returned _ and every change in changes {
-      change.card == entry.id or not markup.cards.any(other => other.id == change.card)
+      change.card == entry.id or not selected.markup.cards.any(other => other.id == change.card)
     }
   }
 
   // Each card is read as an entry of this file, so the cards that stand by themselves are its
-  // entries.
+  // entries, whether or not they're selected.
   claim before quotation.gather(_, others, _) {
     every id: Text {
-      others.has(id) == any card in markup.cards { card.id == id }
+      others.has(id) == any card in selected.markup.cards { card.id == id }
     }
   }
 
-  listed = Set<Text>.of(markup.cards.map(card => card.id))
+  listed = Set<Text>.of(selected.markup.cards.map(card => card.id))
   var outcomes = List<Outcome>()
-  for done, card in markup.cards {
+  for done, card in selected.cards {
     invariant outcomes.size == done
     invariant every index, outcome in outcomes {
       if outcome is :uploaded(receipt) {
-        receipt.is_true_of(markup.debater, markup.cards[index], answers)
+        receipt.is_true_of(selected.markup.debater, selected.cards[index], answers)
       }
     }
 
@@ -93,7 +94,7 @@ pub fn upload_all(server: Server, markup: Markup, answers: Answers) -> List<Outc
       if is_offline {
         :not_tried
       } else {
-        upload_card(server, markup.debater, card, answers, listed)
+        upload_card(server, selected.markup.debater, card, answers, listed)
       }
     )
   }
