@@ -1400,7 +1400,80 @@ test "a mistake in an entry that's left out is still a mistake" {
   })
 }
 
-// ## Any splits, any file and any answers
+test "an answer for an entry that's left out waits for a later run" {
+  with_three_cards(() => {
+    expect upload_three("--speech 2AC --answers answers.txt").exit_code == 0
+    expect read_file("answers.txt") is none
+
+    write_file("answers.txt", "h3: drop\n")
+    run = upload_three("--speech 1AC --answers answers.txt")
+    expect run.exit_code == 1 and run.stdout.starts_with("Saved 1 of 2 highlights.\n")
+    expect run.stdout.contains(
+      "  1AC: 0:02 for 2 words (offline 0:05), with 1 highlight still to place\n"
+    )
+    expect saved_on("c") == ["h3 13-20"]
+    expect answers_file() == """
+      h3: drop
+      # b now: Wheat yields may collapse soon.
+      #  b, highlight h2: its words were cut or changed
+      #    offline: Wheat [yields will collapse] soon.
+      h2: ?
+
+      """
+
+    expect upload_three("--speech 2AC --answers answers.txt").exit_code == 0
+    expect saved_on("c").is_empty()
+  })
+}
+
+test "a bad answer for an entry that's left out is still a mistake" {
+  with_three_cards(() => {
+    write_file("answers.txt", each("h1: ?\nh2: no brackets\n", "h2: ?\nh2: drop\n"))
+    since = checkpoint()
+    run = upload_three("--speech 2AC --answers answers.txt")
+    expect run.exit_code == 2 and run.stderr.starts_with("can't read the answers: line 2: ")
+    expect paths_called(since).is_empty()
+  })
+}
+
+test "a line for an entry that's left out isn't taken for a shorter id's" {
+  with_three_cards(() => {
+    cards = three_entries() + [entry("d", "[Tides]", ["h2: d"])]
+    write_file("answers.txt", "h2: d: [Tides]\n")
+    run = upload_entries(cards, three_speeches, " --speech 1AC --answers answers.txt")
+    expect run.stdout.contains("b, highlight h2: its words were cut or changed\n")
+    expect answers_file().ends_with("\nh2: ?\n")
+  })
+}
+
+test "a part that's shared with an entry that's left out is timed as it is on the server" {
+  with_halves(() => {
+    Peers.store("famine", StoredCard { text: "Millions will starve." })
+    for card in ["seas", "crops"] { Peers.split(card, ["famine"]) }
+    crops = entry("crops", "Crops will fail within a decade. [Millions will starve].", ["g1"])
+    cards = [seas_entry(), crops]
+    expect upload_entries(cards, options: " --speech 2AC").stdout.contains("2AC: 0:03 ")
+    expect saved_on("famine").is_empty()
+
+    expect upload_entries(cards).stdout.contains("2AC: 0:06 ")
+    expect upload_entries(cards, options: " --speech 2AC").stdout.contains("2AC: 0:06 ")
+  })
+}
+
+test "two speeches that share a card can be uploaded at once, along with the whole file" {
+  with_three_cards(() => {
+    expect upload_three("--speech 1AR").exit_code == 0
+    runs = simulate(only: [], () => tasks.map(["--speech 1AC", "--speech 2AC", ""], option => {
+      run_command("ana.json --answers answers.txt {option}")
+    }))
+
+    expect runs.map(run => run.exit_code) == [1, 0, 1] and runs[1].stdout == report_on_2ac
+    expect saved_on("a") == ["h1 8-17"] and saved_on("c") == ["h3 13-20"]
+    expect answers_file().count(": ?") == 1
+  })
+}
+
+// ## Any splits, any file, any answers and any speech
 
 // A card has a word for each entry to mark, and no word is on two cards. So c's text is
 // "ca cb cc cd ce", and entry b's highlight "cb" is on that card's second word.
@@ -1426,7 +1499,19 @@ type Reply = no_line | question | drop | quote(Id)
 data Habit { actions: [Action; 5], replies: [Reply; 5], has_earlier: Bool }
 
 // The splits may make a loop, or name a card twice. The file has an entry for each of `listed`.
-data Season { split_into: [Ids; 5], listed: Ids, habits: [Habit; 5], has_answers: Bool }
+// If there's a `speech`, it's the one that's uploaded, and reads those of its cards that are
+// listed.
+data Season {
+  split_into: [Ids; 5],
+  listed: Ids,
+  habits: [Habit; 5],
+  has_answers: Bool,
+  speech: Ids?,
+}
+
+fn Season.uploaded(self) -> List<Id> {
+  Set.of(@listed).keys().filter(entry => @speech?.has(entry) else true)
+}
 
 // Lists the card and all that it was split into, in reading order, without entering `stops`.
 fn Season.follow(self, card: Id, stops: [Id], edit found: List<Id>) {
@@ -1501,7 +1586,7 @@ fn Season.marks_before(self, card: Id) -> List<Mark> {
 
 fn Season.marks_after(self, card: Id) -> List<Mark> {
   var marks = @marks_before(card)
-  for entry in @listed {
+  for entry in @uploaded() {
     if not @parts(entry).has(card) { continue }
 
     for other in Id.all {
@@ -1545,13 +1630,16 @@ fn expect_upload_as_modeled(season: Season) {
 
     // There's a speech for each entry, and one that reads them all, as often as they're listed.
     listed = Set.of(season.listed).keys()
-    speeches = listed.map(id => (id.name, List.filled(1, id))) + [("all", season.listed)]
+    var speeches = listed.map(id => (id.name, List.filled(1, id))) + [("all", season.listed)]
+    if season.speech is some(ids) { speeches.push(("next", ids.filter(id => listed.has(id)))) }
     cards = listed.map(id => season.file_entry(id))
     named = speeches.map(((name, ids)) => offline.Speech { name, cards: ids.map(id => id.name) })
 
     answers = listed.flat_map(id => season.answer_lines(id)).join("")
     write_file("answers.txt", answers)
-    options = if season.has_answers { " --answers answers.txt" } else { "" }
+    var options = ""
+    if season.has_answers { options += " --answers answers.txt" }
+    if season.speech is not none { options += " --speech next" }
 
     first = upload_entries(cards, named, options)
     for card in Id.all {
@@ -1559,18 +1647,25 @@ fn expect_upload_as_modeled(season: Season) {
         == season.marks_after(card).sorted_by(mark => mark.id[..])
     }
 
-    reviews = listed.flat_map(
+    uploaded = season.uploaded()
+    reviews = uploaded.flat_map(
       id => season.set_aside(id).map(card => "{id.name}, highlight {highlight_id(card, id)}: ")
     )
-    dropped = listed.sum(id => Id.all.count(card => season.reply(id, card) is :drop))
-    total = cards.sum(card => card.highlights.size)
+    dropped = uploaded.sum(id => Id.all.count(card => season.reply(id, card) is :drop))
+    total = uploaded.sum(id => season.file_entry(id).highlights.size)
     expect first.exit_code == if reviews.is_empty() { 0 } else { 1 }
     expect first.stdout.starts_with("Saved {total - dropped - reviews.size} of {total} highlight")
     expect first.stdout.contains(", and dropped {dropped}.\n") == (dropped > 0)
     expect first.stdout.count(", highlight ") == reviews.size
     expect reviews.all(review => first.stdout.contains(review))
 
-    for (name, ids) in speeches {
+    left_out = listed.size - uploaded.size
+    expect first.stdout.count("Left out ") == min(left_out, 1)
+    expect left_out == 0 or first.stdout.lines()[1].starts_with("Left out {left_out} other card")
+
+    timed = if season.speech is none { speeches[..] } else { speeches.last_items(1) }
+    expect first.stdout.count(" (offline ") == timed.size
+    for (name, ids) in timed {
       words = ids.sum(id => season.words_to_read(id))
       expect first.stdout.contains(
         "  {name}: {words / 60}:{(words % 60).zero_pad(2)} for {words} word"
@@ -1580,8 +1675,8 @@ fn expect_upload_as_modeled(season: Season) {
     asked = answers_file()
     added = asked.strip_prefix(answers) else panic("an answer was lost")
     expect added.lines().filter(line => not line.starts_with("#")).join("\n")
-      == listed.flat_map(id => season.questions(id)).join("\n")
-    expect added.count(" now: ") == listed.count(id => not season.questions(id).is_empty())
+      == uploaded.flat_map(id => season.questions(id)).join("\n")
+    expect added.count(" now: ") == uploaded.count(id => not season.questions(id).is_empty())
 
     since = checkpoint()
     expect upload_entries(cards, named, options) == first
@@ -1592,5 +1687,12 @@ fn expect_upload_as_modeled(season: Season) {
 test "each entry changes and times just its own parts, and a second upload agrees" (
   season: Season,
 ) {
-  expect_upload_as_modeled(season)
+  expect_upload_as_modeled(Season { ..season, speech: none })
+}
+
+test "uploading any speech changes, times and asks about just its own entries" (
+  season: Season,
+  speech: Ids,
+) {
+  expect_upload_as_modeled(Season { ..season, speech })
 }
