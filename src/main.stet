@@ -88,6 +88,24 @@ fn main() -> u8 {
       and every outcome in outcomes { outcome is :uploaded(_) | :missing(_) or result == 3 }
   }
 
+  // What's uploaded is the whole file, or else the speech that the command line names.
+  claim before upload.upload_all(_, uploaded, _) {
+    last cli.read<Options> returned options
+      and last offline.parse(_) returned markup
+      and uploaded.is_of(markup, options.speech?.text())
+  }
+
+  // If the speech's name is mistyped, nothing is sent or written.
+  claim if last cli.read<Options> returned options
+      and options.speech is some(name)
+      and last offline.parse(_) returned markup
+      and markup.speeches.count(speech => speech.name == name.text()) != 1 {
+    result == 2
+      and Server.card never called
+      and Server.save never called
+      and io.open_appender never called
+  }
+
   // The upload follows the answers that were read, so nothing is sent if they can't be.
   claim before upload.upload_all(_, uploaded, followed) {
     last answering.read(_, markup) returned answers

@@ -60,6 +60,13 @@ pub fn upload_all(server: Server, selected: Selection, answers: Answers) -> List
   claim every outcome in result { (outcome is :all_missing) == all_reads_got_404() }
   claim if result.is_empty() { Server.card never called }
 
+  // Each save is the plan for a selected entry.
+  claim before Server.save(_, _, changes) {
+    last Plan.new(_, entry, _, _) returned planned
+      and planned.changes == changes
+      and selected.cards.has(entry)
+  }
+
   // Uploading one entry never saves anything on another entry's card.
   claim before Server.save(_, _, changes) {
     last Plan.new(_, entry, _, _) returned _ and every change in changes {
