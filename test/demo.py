@@ -36,6 +36,12 @@ assert run.returncode == 3 and "403" in run.stdout, run
 run = upload(EVIDENCE_URL=os.environ["URL"].rstrip("/") + "/api")
 assert run.returncode == 3 and "Check EVIDENCE_URL." in run.stdout and "0:00" not in run.stdout, run
 
+run = upload("--speech", "2ac")
+assert run.returncode == 2 and "2ac" in run.stderr, run
+run = upload("--speech", "2AC")
+assert run.returncode == 0 and run.stderr == "" and is_in_readme(run.stdout), run
+assert [card["version"] for card in cards.values()] == [5, 2, 9]
+
 for _ in range(2):
     run = upload()
     assert run.returncode == 1 and run.stderr == "", run

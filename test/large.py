@@ -63,7 +63,9 @@ for number in range(300):
     add_card(f"card{number}", 800)
 add_card("report", int(sys.argv[1]) if sys.argv[1:] else 15_000)
 
-pathlib.Path("ana.json").write_text(json.dumps({"debater": "ana", "words_per_minute": 300, "cards": marked_cards}))
+speech = {"name": "2AC", "cards": [f"card{number}" for number in range(0, 300, 17)]}
+markup = {"debater": "ana", "words_per_minute": 300, "cards": marked_cards, "speeches": [speech]}
+pathlib.Path("ana.json").write_text(json.dumps(markup))
 server.start(cards, int(os.environ["PORT"]))
 env = {**os.environ, "EVIDENCE_URL": os.environ["URL"], "EVIDENCE_TOKEN": "demo-ana"}
 
@@ -89,7 +91,13 @@ def true_pieces(id):
     return [(part, start, end) for part, (start, end) in ends.items()]
 
 
+run, saved_for_speech = upload(1, "--speech", "2AC")
+assert run.stdout.splitlines()[1] == "Left out 283 other cards."
+
 run, saved = upload(1)
+
+# One speech saves just what the whole file does for its cards.
+assert saved_for_speech == {id: pieces for id, pieces in saved.items() if id.partition("-")[0] in speech["cards"]}
 
 # Each highlight is either saved or reported.
 reported = {line.split()[2].rstrip(":") for line in run.stdout.splitlines() if ", highlight " in line}
