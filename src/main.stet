@@ -72,14 +72,11 @@ fn main() -> u8 {
   // Apart from --help, the command only exits with 0 if every selected highlight is saved or
   // dropped.
   claim if result == 0 {
-    cli.read failed _
-      or any Selection.new(_, _) returned selected {
-        any answering.read(_, _) returned answers {
-          any upload.upload_all(_, _, _) returned outcomes {
-            are_all_settled(selected, answers, outcomes)
-          }
-        }
+    cli.read failed _ or any answering.read(_, _) returned answers {
+      any upload.upload_all(_, selected, _) returned outcomes {
+        are_all_settled(selected, answers, outcomes)
       }
+    }
   }
 
   // A failed upload exits with 3, whatever else needs attention, and 2 means that nothing was sent.

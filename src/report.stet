@@ -11,7 +11,6 @@ import ./words { Passage, Span }
 // `outcomes` has one for each of the selected cards.
 pub fn write(selected: Selection, outcomes: [Outcome]) -> Text {
   require outcomes.size == selected.cards.size
-  proved require offline.have_distinct_ids(selected.cards)
 
   // Each speech is timed at the debater's pace, from a tally of what happened to each entry.
   claim before time_line(_, tallies, pace) {

@@ -47,8 +47,6 @@ pub spec fn all_reads_got_404() -> Bool {
 
 // Returns an outcome for each of the selected cards.
 pub fn upload_all(server: Server, selected: Selection, answers: Answers) -> List<Outcome> {
-  proved require offline.have_distinct_ids(selected.cards)
-
   claim result.size == selected.cards.size
   claim every index, outcome in result {
     if outcome is :uploaded(receipt) {
