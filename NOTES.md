@@ -98,6 +98,7 @@
   next upload.
 - A crash while questions are being added can leave part of a line, which the next run may refuse.
 - An entry that `--speech` leaves out still stands by itself, as rule 9 needs. Its card is only read if
-  one of the speech's was split into both it and a part with no entry, to see whose that part is.
+  the splits of one of the speech's cards lead both to it and to a part with no entry, to see whose that
+  part is.
 - Two speeches may have the same name, so long as `--speech` doesn't ask for that one.
 - The argument after `--speech` is the name, even if it begins with a dash.
