@@ -56,3 +56,73 @@ Each of these was seen. The first five follow README.md or NOTES.md, and exit wi
   own last "…" came right after part of a word, and README.md's rule takes that for a cut.
 - Cards of 15,000 words: wholly marked, all one word, doubled, in 500 parts, and with 7,500 highlights,
   which was the slowest at 13 seconds. A file of 5,000 small cards took 4 seconds.
+
+## 2027-01-07, of 71f0504
+A second look at the same code, so the two bugs above still stand. It found three more.
+
+### Bugs
+**1. "the U.S." is saved on "the U.S.-backed rebels".**
+- Input: offline, "Monitors say `<the U.S.>` bombed the school." On the server, "Monitors say the
+  U.S.-backed rebels bombed the school." The same happens with "the U.S.'s enemies", and with
+  `<Apple Inc.>` on "Apple Inc.’s rivals".
+- Right answer: h1 is set aside, and the exit code is 1, as when `<the US>` becomes "the US-backed" or
+  "the US's". NOTES.md says that a period, hyphen or apostrophe inside a word is part of it, and SPEC.md
+  that a moved highlight covers the same words.
+- What it did: saved h1 at 13 to 20, printed "Saved 1 of 1 highlight." and exited with 0. She would blame
+  the wrong party. It also times "U.S.-China war" as three words, and "US-China war" as two.
+
+**2. A minus that's put before a currency's code goes unnoticed.**
+- Input: offline, "The balance was `<USD5bn last year>`." On the server, "The balance was -USD5bn last
+  year." The same happens with "EUR 5bn" and "-EUR 5bn".
+- Right answer: h1 is set aside, and the exit code is 1, as with "-US$5bn". NOTES.md says that a hyphen
+  straight before a currency is its sign.
+- What it did: saved h1 at 17 to 33, without the minus, and exited with 0. She would read a deficit as a
+  surplus.
+
+**3. If the server limits its rate, a large file never finishes, however often it's run.**
+- Input: 300 unedited cards with one highlight each. The server allows 100 requests a minute, and answers
+  the rest with 429 and a `Retry-After` of the seconds that are left, at most 60. Ana runs the command
+  eight times, and waits 61 seconds after each.
+- Right answer: all 300 are saved in the end, since the server never refuses one for good or asks for a
+  wait of over a minute, and README.md's cure for exit code 3 is to run again. README.md's API doesn't
+  mention a limit, so this matters only if the team's server has one.
+- What it did: reported 50, 75 and 137 saved, and then "Saved 100 of 300 highlights." on all five later
+  runs, always with exit code 3. Each of those five sent 199 more requests straight after it was told to
+  wait. The last 163 cards were never uploaded, though `--speech` can reach them. With a limit of one
+  request a second, even a file of one card failed on each of three runs.
+
+### For the owner to decide
+Each of these was seen, and none breaks a rule in README.md or NOTES.md. The first six exit with 0.
+- **A mistyped answers path undoes her drops.** After a run with `h1: drop` in a.txt, `--answers a.tx`
+  saved h1, and didn't say that the file was missing.
+- **An old answer can move a highlight to another sentence.** `h1: [will collapse]` was saved on "Wheat
+  will collapse." Once the card read "Wheat may collapse. Rice will collapse.", the next run put it on
+  the rice.
+- **"Dropped" can leave the highlight in her speech.** If a split took the saved h1 to a card with its own
+  entry, `h1: drop` prints "dropped 1", but h1 stays there and is timed.
+- **A wrong name goes unnoticed if there's nothing to put.** With "Ana" for "ana" in the file, `h1: drop`
+  prints "dropped 1", and h1 stays on the server.
+- **Spaces and punctuation can change what she reads.** `<500 died>` is saved in "12 500 died", written
+  with a narrow no-break space, and `<safe to run>` after "un-" and a line break. `<No, war is coming>`
+  is saved on "No war is coming".
+- **Marks that aren't read are timed.** A lone "|", "■" or zero-width space counts as a word.
+- **A server that reads but can't save is slow to report.** With 503 for every save, 18 cards took 90
+  seconds and 60 took 5 minutes, so 300 would take 25. With `Retry-After: 30`, each card took 2 minutes.
+  Nothing is printed meanwhile, and Ctrl-C gives no report or questions for the cards that were done.
+- **One part that hangs can block the rest of the file.** If three entries in a row share it, the later
+  cards are "not tried, as the server had stopped answering" on each run, though it hadn't.
+- **A lock on the answers file holds back the report.** It said that it was waiting, and had printed no
+  report when it was stopped after 40 seconds.
+- **Two tied places can be shown alike,** if they agree for 24 characters on each side. Pasting either
+  gives "its answer fits more than one place".
+
+### What else was tried, with no bug found
+- Offline files that are cut short, doubled or piped in, or have a byte-order mark or a repeated field.
+- Answers files that are replaced or removed during the run, can't grow, or are a pipe, a device or a
+  dangling link. The command lost no line, and left no part of one.
+- Replies with gzip, null lists, half a surrogate pair, huge positions, or versions that are negative or
+  over 2^53.
+- 300 cards with a tenth and then a quarter of the connections dropped, some just after a save, and a
+  server that closes each connection without saying so.
+- A card of 15,000 words with 7,500 quotes, with over 7,000 questions, and with 150,000 highlights by
+  teammates. None took over 9 seconds or 110 MB.
