@@ -760,6 +760,48 @@ test "a neighbor counts across a split" {
   })
 }
 
+// ## An edit that makes a marked word part of another
+
+fn expect_set_aside(bracketed: Str, text: Str) {
+  with_server(() => {
+    since = checkpoint()
+    run = upload_to_edited(bracketed, StoredCard { text })
+    expect run.exit_code == 1 and since.outgoing_calls("POST").is_empty()
+    expect run.stdout.contains("c, highlight h1: its words were cut or changed\n")
+  })
+}
+
+fn expect_saved(bracketed: Str, text: Str, saved: Str) {
+  with_server(() => {
+    expect upload_to_edited(bracketed, StoredCard { text }).exit_code == 0
+    expect saved_on("c") == [saved]
+  })
+}
+
+const monitors = "Monitors say [the U.S.] bombed the school."
+
+test "an abbreviation isn't saved on a longer word that begins with it" {
+  party = each("the U.S.-backed rebels", "the U.S.'s enemies", "the U.S.’s enemies")
+  expect_set_aside(monitors, "Monitors say {party} bombed the school.")
+}
+
+test "an abbreviation is saved before a long dash" {
+  dash = each("--", "—")
+  expect_saved(monitors, "Monitors say the U.S.{dash}not Iran{dash}bombed the school.", "h1 13-20")
+}
+
+test "a word that begins with an abbreviation is timed as one, even if only part is marked" {
+  (offline_text, text, saved) = each(
+    ("[U.S.-China war] looms.", "U.S.-China war looms.", "h1 0-14"),
+    ("A U.S.-[China war] looms.", "Update: A U.S.-China war looms.", "h1 15-24"),
+  )
+  with_server(() => {
+    expect upload_to_edited(offline_text, StoredCard { text })
+      == short_report("Saved 1 of 1 highlight.", "0:02 for 2 words (offline 0:02)")
+    expect saved_on("c") == [saved]
+  })
+}
+
 // ## A server that has none of the cards
 
 const no_cards_hint = "The server has none of this file's cards. Check EVIDENCE_URL."

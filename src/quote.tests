@@ -39,6 +39,12 @@ test "a quote doesn't fit if a word differs, or they aren't together" {
   expect find("[Seas]", "") == :set_aside(:answer_not_found, [])
 }
 
+test "a quote of an abbreviation doesn't fit a longer word that begins with it" {
+  text = "the U.S.-backed rebels"
+  expect find("[the U.S.]", text) == :set_aside(:answer_not_found, [])
+  expect find("[the U.S.]-backed", text) == at(0, 8)
+}
+
 test "a quote that fits twice lists where its brackets would be, even if the places overlap" {
   expect find("states [act now]")
     == :set_aside(:answer_tied, [Span { start: 60, end: 67 }, Span { start: 81, end: 88 }])
