@@ -38,6 +38,34 @@ fn chars_in(category: Str) -> List<Char> {
 const punctuation = chars_in("P")
 const currencies = chars_in("Sc")
 const numerals = chars_in("N")
+const hyphens = "-‐‑‒–︲﹣－".char_list()  // and short dashes
+const apostrophes = "'’".char_list()
+
+test "of any run of marks, only a period and a hyphen or an apostrophe keep a word together" {
+  // One of these has its accent as a character of its own.
+  (left, right) = each(("U.S", "led"), ("café", "été"), ("cafe\u{301}", "s"), ("г", "н"))
+  common = hyphens + apostrophes + ".,:—…)".char_list()
+  unread = punctuation.filter(mark => words_of("{mark}").is_empty())  // not % or #
+  runs = common.flat_map(first => {
+    unread.map(other => "{first}{other}")
+      + unread.map(other => "{other}{first}")
+      + common.flat_map(second => common.map(third => "{first}{second}{third}"))
+  })
+
+  for run in runs {
+    text = "{left}{run}{right}"
+    joins = (hyphens + apostrophes).any(mark => run == ".{mark}")
+    expect words_of(text).join(" ") == if joins { text } else { "{left} {right}" }
+  }
+}
+
+test "a period and a hyphen or an apostrophe join digits too, but no space or symbol" {
+  marks = ".{each(hyphens + apostrophes)}"
+  for word in ["2{marks}a", "a{marks}2", "٢{marks}٣"] { expect words_of(word) == [word] }
+  expect words_of("{marks}a{marks} {marks}b{marks}") == ["a", "b"]
+  expect words_of("5%{marks}a{marks}#1") == ["5%", "a", "#1"]
+  expect words_of("It fell.-$5") == ["It", "fell", "-$5"]
+}
 
 // Each number picks from a list, and wraps around at its end.
 data Amount { sign: u8, country: u8, currency: u8?, numeral: u16, point: u8?, unit: u8 }
