@@ -802,6 +802,24 @@ test "a word that begins with an abbreviation is timed as one, even if only part
   })
 }
 
+const experts = "Experts say [we can] win the war."
+
+test "a word isn't saved on its negation, however the apostrophe is written" {
+  expect_set_aside(experts, "Experts say we {each("can‘t", "can‛t", "can＇t")} win the war.")
+}
+
+test "a highlight is saved inside new quotation marks" {
+  expect_saved(experts, "Experts say ‘we can’ win the war.", "h1 13-19")
+}
+
+test "a contraction is timed as one word, and a quote of its first half doesn't fit" {
+  with_server(() => {
+    run = upload_to_edited("So [we can‘t] win.", StoredCard { text: "So we can‘t win." })
+    expect run == short_report("Saved 1 of 1 highlight.", "0:02 for 2 words (offline 0:02)")
+    expect answer_and_upload("h1: [we can]").stdout.contains("h1: its answer isn't in the card\n")
+  })
+}
+
 // ## A server that has none of the cards
 
 const no_cards_hint = "The server has none of this file's cards. Check EVIDENCE_URL."
