@@ -39,7 +39,9 @@ const punctuation = chars_in("P")
 const currencies = chars_in("Sc")
 const numerals = chars_in("N")
 const hyphens = "-‐‑‒–︲﹣－".char_list()  // and short dashes
-const apostrophes = "'’".char_list()
+
+// The raised single quotation marks, in each of the forms that Unicode gives them.
+const apostrophes = punctuation.filter(mark => unicode.nfkc("{mark}") is "'" | "‘" | "’" | "‛")
 
 test "of any run of marks, only a period and a hyphen or an apostrophe keep a word together" {
   // One of these has its accent as a character of its own.
@@ -81,6 +83,16 @@ fn Amount.written(self) -> Text {
   text.push_char(pick(numerals, @numeral))
   if @point is some(point) { text.add("{pick(".,·٫٬".char_list(), point)}5") }
   text + pick(["", "bn", "%", "‰", "‱", "٪", "؉", "؊", "°", "′", "\u{2033}"], @unit)
+}
+
+test "whichever apostrophe a text is written with, its words are in the same places" (
+  pieces: List<u8>,
+) {
+  text = pieces.map(piece => pick(["'", "a", "a'a", "5", ".", "-", ",", " ", "$"], piece)).join("")
+  for mark in apostrophes {
+    expect Passage(text.replace("'", "{mark}")).words.map(word => word.span)
+      == Passage(text).words.map(word => word.span)
+  }
 }
 
 test "an amount is one word, with its sign, currency, decimals and unit" (amount: Amount) {
