@@ -272,7 +272,7 @@ fn kind_of(char: Char) -> CharKind {
   match char {
     '.' => :period
     '-' | '‐' | '‑' | '‒' | '–' | '︲' | '﹣' | '－' => :hyphen
-    '\'' | '’' => :apostrophe
+    '\'' | '’' | '‘' | '‛' | '＇' => :apostrophe
     ',' | ':' | '·' | '٫' | '٬' => :joiner
 
     // Unicode calls these punctuation, but they're read aloud.
