@@ -24,12 +24,16 @@ data Put { id: Text, start: Int, end: Int }
 data CardChange { card: Text, version: Int, put: List<Put>, remove: List<Text> }
 data Save is Json { debater: Text, changes: List<CardChange> }
 
+// A proxy gives its own response to a save, whether or not it has passed that on to the server.
+data Interception { is_passed_on: Bool, response: FakeResponse }
+
 // Just before each save arrives, a teammate gives a card the next text in `racing_edits`, and
-// deletes any of its cards that's in `doomed`.
+// deletes any of its cards that's in `doomed`. Each save also meets the next of `interceptions`.
 shared type Evidence {
   cards: Map<Text, StoredCard> = Map(),
   racing_edits: List<(Text, Text)> = [],
   doomed: List<Text> = [],
+  interceptions: List<Interception> = [],
 }
 
 Evidence is Peers {
@@ -46,23 +50,31 @@ Evidence is Peers {
     // The only other request is a save, and it has no field but those that README.md gives.
     expect request.route == ["POST", "highlights"]
     save = json.decode_strict<Save>(request.body) catch e { panic("a malformed save: {e}") }
-    if not @racing_edits.is_empty() {
-      (id, text) = @racing_edits.remove(0)
-      @cards[id].text = text
-      @cards[id].version += 1
-    }
+    if @interceptions.is_empty() { return @receive(save) }
 
-    for change in save.changes {
-      if @doomed.has(change.card) { _ = @cards.swap_remove(change.card) }
-    }
-
-    if save.changes.any(change => @cards.get(change.card)?.version != change.version) {
-      return FakeResponse { status: 409 }
-    }
-
-    for change in save.changes { @cards[change.card].apply(save.debater, change) }
-    FakeResponse { status: 204 }
+    interception = @interceptions.remove(0)
+    if interception.is_passed_on { _ = @receive(save) }
+    interception.response
   }
+}
+
+fn Evidence.receive(edit self, save: Save) -> FakeResponse {
+  if not @racing_edits.is_empty() {
+    (id, text) = @racing_edits.remove(0)
+    @cards[id].text = text
+    @cards[id].version += 1
+  }
+
+  for change in save.changes {
+    if @doomed.has(change.card) { _ = @cards.swap_remove(change.card) }
+  }
+
+  if save.changes.any(change => @cards.get(change.card)?.version != change.version) {
+    return FakeResponse { status: 409 }
+  }
+
+  for change in save.changes { @cards[change.card].apply(save.debater, change) }
+  FakeResponse { status: 204 }
 }
 
 fn StoredCard.apply(edit self, debater: Str, change: CardChange) {
@@ -81,6 +93,10 @@ fn Evidence.store(edit self, id: Str, take card: StoredCard) { @cards[id] = card
 fn Evidence.race(edit self, id: Str, text: Str) { @racing_edits.push((id, text)) }
 
 fn Evidence.doom(edit self, id: Str) { @doomed.push(id) }
+
+fn Evidence.intercept(edit self, take response: FakeResponse, is_passed_on: Bool) {
+  @interceptions.push(Interception { is_passed_on, response })
+}
 
 // Returns what the debater has highlighted on the card.
 fn marked(card_id: Str, debater: Str) -> List<Text> {
@@ -921,6 +937,53 @@ test "the address is blamed, and no speech is timed, just when every answer is a
       expect not run.stdout.contains(no_cards_hint)
       for n, fate in fates { expect run.stdout.contains("  c{n}: {fate.time}") }
     }
+  })
+}
+
+// ## A web page in reply to a save
+
+fn sign_in_page() -> FakeResponse {
+  FakeResponse {
+    headers: [("Content-Type", "text/html; charset=utf-8")],
+    body: "<html>Sign in</html>",
+  }
+}
+
+fn upload_unedited() -> CommandResult {
+  upload_to_edited("[Seas rise] fast.", StoredCard { text: "Seas rise fast." })
+}
+
+test "a save that only ever gets a sign-in page is sent five times, and isn't taken as saved" {
+  with_server(() => {
+    for _ in 0..9 { Peers.intercept(sign_in_page(), is_passed_on: false) }
+    since = checkpoint()
+    expect upload_unedited() == CommandResult {
+      exit_code: 3,
+      stdout: """
+        Saved 0 of 1 highlight.
+
+        Reading time at 60 words a minute
+          1AC: unknown until c is uploaded
+
+        Needs attention
+          c: may not be uploaded (a web page came in reply to the save)
+
+        """,
+    }
+
+    expect since.outgoing_calls("POST").size == 5 and saved_on("c").is_empty()
+  })
+}
+
+test "a save that's made is confirmed by a 204, or after a sign-in page by reading the card" {
+  (response, reads) = each((sign_in_page(), 2), (FakeResponse { status: 204 }, 1))
+  with_server(() => {
+    Peers.intercept(response, is_passed_on: true)
+    since = checkpoint()
+    expect upload_unedited()
+      == short_report("Saved 1 of 1 highlight.", "0:02 for 2 words (offline 0:02)")
+    expect since.outgoing_calls("POST").size == 1 and since.outgoing_calls("GET").size == reads
+    expect saved_on("c") == ["h1 0-9"]
   })
 }
 
