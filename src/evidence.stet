@@ -44,10 +44,19 @@ pub fn Server.save(self, debater: Str, changes: [Change]) {
       and json.spells(body, SaveRequest { debater, changes })
   }
 
-  claim if succeeds { web.Client.request returned _ }
+  // A web page is never the reason that it succeeds.
+  claim if succeeds {
+    any web.Client.request(_, _, _) returned reply { not is_web_page(reply) }
+  }
 
   body = json.encode(SaveRequest { debater, changes })
   _ = @api.request("/highlights", web.Request { method: "POST", body: :json(body), effect: :once })
+}
+
+// This reads bytes, since `header` would overlook a Content-Type that isn't all UTF-8.
+fn is_web_page(reply: web.Response) -> Bool {
+  reply.headers.bytes("content-type") is some(content_type)
+    and content_type.cut(';').0.trim().equals_no_case_ascii("text/html")
 }
 
 // Says whether a save was refused because a teammate had changed one of its cards.
