@@ -5,6 +5,9 @@
   speech's? For now it doesn't, since only reading every card could find such an entry. So the speech's
   time counts what's on the shared part now, as rule 7 says, and can change when the other entry is
   uploaded. For rule 8, that save counts as an edit.
+- Should a card whose saves got only web pages count toward the three in a row that stop the upload? For
+  now it does, as one whose replies were lost does. So a proxy that takes every save costs about 15
+  seconds, and not 5 for each card, but the later cards are "not tried" although reads still work.
 
 ## Rules that must always hold
 1. A moved highlight covers exactly the words that I marked, in the same order, and no others.
@@ -33,6 +36,7 @@
 15. With `--speech`, each highlight on the speech's cards is saved, or dropped by my answer, or reported
     to me.
 16. If I mistype the speech's name, nothing is sent or written.
+17. A web page in reply to my save is never why I'm told that it's saved.
 
 ## Other rules
 - Spaces and punctuation separate words, and a change to them alone doesn't disturb a highlight. But

@@ -50,7 +50,13 @@ pub fn Server.save(self, debater: Str, changes: [Change]) {
   }
 
   body = json.encode(SaveRequest { debater, changes })
-  _ = @api.request("/highlights", web.Request { method: "POST", body: :json(body), effect: :once })
+  reply =
+    @api.request("/highlights", web.Request { method: "POST", body: :json(body), effect: :once })
+
+  // A proxy's sign-in page says nothing of the save, so it's as if the server's reply was lost.
+  if is_web_page(reply) {
+    fail error.outcome_unknown("a web page came in reply to the save", :unknown, :peer)
+  }
 }
 
 // This reads bytes, since `header` would overlook a Content-Type that isn't all UTF-8.
