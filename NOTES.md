@@ -80,6 +80,8 @@
   split card at once, so that half of a highlight is never saved.
 - A save is tried up to five times, each from a new reading of the card. It isn't tried again if the
   server refuses it for good, or asks for a wait of over a minute.
+- A 2xx whose headers can't be read doesn't confirm a save, since it may be a web page. If they can be,
+  it doesn't matter whether its body arrives.
 - If a split card needs no save, its parts' versions aren't checked. So a teammate's edit between two
   of its reads can send a highlight to review, or throw off a time, until the next upload.
 - Once three cards in a row get no answer, the rest are reported as not tried.

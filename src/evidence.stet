@@ -35,34 +35,53 @@ data SaveRequest is Json { debater: Text, changes: List<Change> }
 // The server makes all of the changes, or else none, if any card's version isn't the one given.
 // This is sent only once, since the way to try again is to read the cards again.
 pub fn Server.save(self, debater: Str, changes: [Change]) {
-  // It sends just these changes, and succeeds only if the server accepted them.
-  claim never uses network except [web.Client.request]
-  claim before web.Client.request(_, path, request) {
-    request.method == "POST"
+  // It sends just these changes, and then only reads the reply and closes it.
+  claim never uses network except [web.Client.open, web.Call.next, web.Http.close]
+  claim before web.Client.open(_, path, sent, _) {
+    sent.method == "POST"
       and path == "/highlights"
-      and request.body is :json(body)
+      and sent.body is :json(body)
       and json.spells(body, SaveRequest { debater, changes })
   }
 
-  // A web page is never the reason that it succeeds.
+  // It succeeds only on a 2xx whose headers were read, and aren't those of a web page.
   claim if succeeds {
-    any web.Client.request(_, _, _) returned reply { not is_web_page(reply) }
+    any web.Client.open(_, _, _, _) returned reply { not is_web_page(reply.response) }
   }
 
   body = json.encode(SaveRequest { debater, changes })
-  reply =
-    @api.request("/highlights", web.Request { method: "POST", body: :json(body), effect: :once })
+  request = web.Request { method: "POST", body: :json(body), effect: :once }
 
-  // A proxy's sign-in page says nothing of the save, so it's as if the server's reply was lost.
-  if is_web_page(reply) {
-    fail error.outcome_unknown("a web page came in reply to the save", :unknown, :peer)
+  // Unlike `Client.request`, this keeps the headers of a 2xx whose body breaks off.
+  reply = @api.open("/highlights", request, time_limit: web.default_timeout) catch failure {
+    _ = failure.require_success(request)
+    fail unconfirmed("the reply to the save couldn't be read")
   }
+
+  if is_web_page(reply.response) { fail unconfirmed("a web page came in reply to the save") }
+  skip_body(reply)
 }
 
-// This reads bytes, since `header` would overlook a Content-Type that isn't all UTF-8.
-fn is_web_page(reply: web.Response) -> Bool {
-  reply.headers.bytes("content-type") is some(content_type)
-    and content_type.cut(';').0.trim().equals_no_case_ascii("text/html")
+// A proxy's sign-in page says nothing of the save, so it's as if the server's reply was lost.
+fn unconfirmed(take reason: error.Sentence) -> error.Error {
+  error.outcome_unknown(reason, :unknown, :peer)
+}
+
+// This reads the raw headers, since `header` overlooks one that's repeated or isn't all UTF-8.
+fn is_web_page(response: web.Response) -> Bool {
+  response.headers.raw().any(((name, value)) => {
+    name.equals_no_case_ascii("content-type")
+      and value.cut(';').0.split(',').any(each => each.trim().equals_no_case_ascii("text/html"))
+  })
+}
+
+// The body is only read so that its connection can be used again, so it needn't all arrive.
+fn skip_body(take reply: web.Call) {
+  var piece = List<u8>()
+  loop {
+    has_more = reply.next(edit piece) catch _ { false }
+    if not has_more { return }
+  }
 }
 
 // Says whether a save was refused because a teammate had changed one of its cards.

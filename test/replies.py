@@ -56,6 +56,7 @@ for rest in [
 for headers in [
     b"CONTENT-TYPE:\ttext/html; title=caf\xe9\r\n\r\n",
     b"Content-Type: application/json\r\nContent-Type: text/html\r\n\r\n",
+    b"Content-Type: text/html, text/html\r\n\r\n",
     b"Content-Type: text/html\r\n",
     b"Content-Type: text/html\r\nContent-Length: some\r\n\r\n",
     b"Content-Type: text/html\r\nSet-Cookie: " + b"a" * 300_000 + b"\r\n\r\n",
