@@ -836,6 +836,24 @@ test "a contraction is timed as one word, and a quote of its first half doesn't 
   })
 }
 
+test "an amount isn't saved without a minus that was put before its currency's code" {
+  amount = each("USD5bn", "EUR 5bn")
+  expect_set_aside("The balance was [{amount} last year].", "The balance was -{amount} last year.")
+}
+
+test "a minus before a currency's code moves with its highlight" {
+  text = "Update: The balance was -USD5bn last year."
+  expect_saved("The balance was [-USD5bn last year].", text, "h1 24-41")
+}
+
+test "two hyphens before a currency's code aren't a sign, and nor is one before four capitals" {
+  (offline_text, text, saved) = each(
+    ("The cost, [USD5bn last year], grew.", "The cost--USD5bn last year--grew.", "h1 10-26"),
+    ("Risks: [NATO will split] soon.", "Risks: -NATO will split soon.", "h1 8-23"),
+  )
+  expect_saved(offline_text, text, saved)
+}
+
 // ## A server that has none of the cards
 
 const no_cards_hint = "The server has none of this file's cards. Check EVIDENCE_URL."

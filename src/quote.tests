@@ -45,6 +45,11 @@ test "a quote of an abbreviation doesn't fit a longer word that begins with it" 
   expect find("[the U.S.]-backed", text) == at(0, 8)
 }
 
+test "a quote of an amount has to have the sign before its currency's code" {
+  expect find("was [USD5bn]", "was -USD5bn") == :set_aside(:answer_not_found, [])
+  expect find("was [-USD5bn]", "was -USD5bn") == at(4, 11)
+}
+
 test "a quote that fits twice lists where its brackets would be, even if the places overlap" {
   expect find("states [act now]")
     == :set_aside(:answer_tied, [Span { start: 60, end: 67 }, Span { start: 81, end: 88 }])
