@@ -110,6 +110,27 @@ test "a sign or a symbol is part of its amount in any of the forms that Unicode 
   }
 }
 
+const capitals = "ABCDEFGHIJKLMNOPQRSTUVWXYZ".char_list()
+
+test "any three capitals take a sign just where a dollar does" (
+  letters: [u8; 3],
+  pieces: List<u8>,
+) {
+  code = Text.from_chars(letters.map(letter => pick(capitals, letter)))
+  before = pieces.map(piece => pick([" ", "a", "5", "(", ". ", "-", "–", "—"], piece)).join("")
+  for sign in hyphens {
+    for after in ["", "5bn", " 5bn", "€5", ".5", ", so", "'s", "-led"] {
+      expect words_of("{before}{sign}{code}{after}")
+        == words_of("{before}{sign}${after}").map(word => word.replace("$", code))
+    }
+  }
+}
+
+test "a currency's code is exactly three capitals from A to Z, and no letter follows it" {
+  word = each("US5", "NATO", "USDs", "USDé", "USDЖ", "THE\u{301}", "Usd", "usd", "ÉTÉ", "РУБ")
+  for sign in hyphens { expect words_of("a {sign}{word}") == ["a", word] }
+}
+
 test "a dash before a word that isn't an amount is only punctuation" {
   word = each("seas", "US", "CO2")
   expect words_of("{each("-", "‐", "‑", "‒", "–")}{word} -") == [word]
