@@ -42,7 +42,7 @@
 - Spaces and punctuation separate words, and a change to them alone doesn't disturb a highlight. But
   an apostrophe, hyphen, period, raised point, comma or colon inside a word is part of it, and so are
   symbols such as $, % and ′. A hyphen or short dash straight before a number or a currency is its
-  sign, as in -$5. In a script without spaces, a whole clause is one word.
+  sign, as in -$5 and -USD5. In a script without spaces, a whole clause is one word.
 - Inside a word, ', ’, ‘, ‛ and ＇ are all apostrophes. At its ends they're punctuation.
 - Between two letters or digits, a period and then one hyphen, short dash or apostrophe are part of the
   word, as in "U.S.-backed" and "U.S.'s". A symbol on either side won't do, so "fell.-$5" is two words.

@@ -340,10 +340,18 @@ fn starts_with_decimals(chars: [Char]) -> Bool {
   chars is ['.', digit, ..] and unicode.is_digit(digit)
 }
 
-// An amount begins with a numeral, as "3" and "½" do, or with a currency, as "$3" and "US$3" do.
+// An amount begins with a numeral, as "3" and "½" do, or with a currency, as "$3", "US$3" and
+// "USD3" do.
 fn starts_with_amount(chars: [Char]) -> Bool {
   starts_with_decimals(chars)
     or (chars.first() is some(first) and is_numeral(first))
     or (chars.first_where(char => char is not 'A'..='Z') is some(symbol)
       and unicode.category(symbol) is :currency_symbol)
+    or starts_with_currency_code(chars)
+}
+
+// Text can't settle what's a currency's code, so it's any three capitals that no letter follows.
+fn starts_with_currency_code(chars: [Char]) -> Bool {
+  chars is ['A'..='Z', 'A'..='Z', 'A'..='Z', ..]
+    and not (chars.get(3) is some(next) and is_alphabetic(next))
 }
