@@ -1582,8 +1582,26 @@ test "unless the name is that of exactly one speech, nothing is sent or written"
   })
 }
 
+test "if an option is given twice, it's named, and nothing is sent or written" {
+  (options, repeated) = each(
+    ("--speech 1AC --speech 2AC", "--speech"),
+    ("--speech=1AC --speech 1AC", "--speech"),
+    ("--speech 1AC --answers a.txt --speech=1AC", "--speech"),
+    ("--answers a.txt --answers b.txt", "--answers"),
+    ("--answers=a.txt --speech 1AC --answers a.txt", "--answers"),
+  )
+  with_three_cards(() => {
+    since = checkpoint()
+    run = upload_three(options)
+    expect run.exit_code == 2 and run.stdout.is_empty()
+    expect run.stderr.contains("{repeated} was given twice")
+    expect paths_called(since).is_empty()
+    expect read_file("a.txt") is none and read_file("b.txt") is none
+  })
+}
+
 test "a speech can be asked for whatever its name is" {
-  name = each("2AC vs. Réplique", "-neg", "--help", "1ac")
+  name = each("2AC vs. Réplique", "-neg", "--help", "--speech", "--answers", "1ac")
   with_three_cards(() => {
     speeches = three_speeches + [offline.Speech { ..three_speeches[1], name }]
     expect upload_three("--speech '{name}'", speeches)
