@@ -37,6 +37,7 @@
     to me.
 16. If I mistype the speech's name, nothing is sent or written.
 17. A web page in reply to my save is never why I'm told that it's saved.
+18. If I give `--speech` or `--answers` twice, nothing is sent or written.
 
 ## Other rules
 - Spaces and punctuation separate words, and a change to them alone doesn't disturb a highlight. But

@@ -92,6 +92,11 @@ fn main() -> u8 {
       and uploaded.is_of(markup, options.speech?.text())
   }
 
+  // If the command line is refused, as it is for a repeated option, nothing is sent or written.
+  claim if cli.read failed _ {
+    Server.card never called and Server.save never called and io.open_appender never called
+  }
+
   // If the speech's name is mistyped, nothing is sent or written.
   claim if last cli.read<Options> returned options
       and options.speech is some(name)
@@ -123,7 +128,10 @@ fn main() -> u8 {
     }
   }
 
-  options = cli.read<Options>("upload-highlights") catch e { return cli.report(e) }
+  options = cli.read<Options>("upload-highlights", reject_repeats: true) catch e {
+    return cli.report(e)
+  }
+
   markup = offline.parse(io.read(options.file.path())) catch e {
     return io.report(could_not_start, "can't read the highlights: {e}")
   }
