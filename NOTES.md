@@ -1,10 +1,6 @@
 # Notes
 
 ## Open questions about the spec
-- Should `--speech` also upload an entry that it leaves out, if that shares a part with one of the
-  speech's? For now it doesn't, since only reading every card could find such an entry. So the speech's
-  time counts what's on the shared part now, as rule 7 says, and can change when the other entry is
-  uploaded. For rule 8, that save counts as an edit.
 - Should a card whose saves got only web pages count toward the three in a row that stop the upload? For
   now it does, as one whose replies were lost does. So a proxy that takes every save costs about 15
   seconds, and not 5 for each card, but the later cards are "not tried" although reads still work.
@@ -110,5 +106,8 @@
 - An entry that `--speech` leaves out still stands by itself, as rule 9 needs. Its card is only read if
   the splits of one of the speech's cards lead both to it and to a part with no entry, to see whose that
   part is.
+- `--speech` doesn't upload an entry that it leaves out, even if that shares a part with one of the
+  speech's. The speech's time counts what's on the shared part now, and for rule 8 the other entry's
+  later save counts as an edit. The owner has settled this.
 - Two speeches may have the same name, so long as `--speech` doesn't ask for that one.
 - The argument after `--speech` is the name, even if it begins with a dash.
