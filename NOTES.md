@@ -6,7 +6,8 @@
   seconds, and not 5 for each card, but the later cards are "not tried" although reads still work.
 
 ## Rules that must always hold
-1. A moved highlight covers exactly the words that I marked, in the same order, and no others.
+1. A moved highlight covers exactly the words that I marked, each with its sign, in the same order, and no
+   others. The rules for words are below, and hold for quotes and times too.
 2. If two places fit a highlight equally well, I'm asked. The command doesn't guess.
 3. My upload never changes a quotation or a teammate's highlights.
 4. Nothing is saved on a card that has changed since the command read it.
