@@ -45,6 +45,41 @@ fn expect_all_uploaded() {
   expect marked("seas", "ben") == ["seas"]
 }
 
+// Each pair of brackets in the text is a highlight, which takes the next of the ids.
+fn entry(id: Str, bracketed: Str, ids: [Str] = []) -> offline.MarkedCard {
+  var text = "", start: Size = 0, highlights = List<offline.Highlight>()
+  for char in bracketed.chars {
+    match char {
+      '[' => start = text.char_count()
+      ']' => highlights.push(offline.Highlight {
+        id: ids[highlights.size],
+        start,
+        end: text.char_count(),
+      })
+      else => text.push_char(char)
+    }
+  }
+
+  offline.MarkedCard { id, text, highlights }
+}
+
+fn speech(name: Str, cards: [offline.Name]) -> offline.Speech { offline.Speech { name, cards } }
+
+// Replaces Ana's offline file. She reads a word a second.
+fn write_entries(cards: [offline.MarkedCard], speeches: [offline.Speech] = []) {
+  markup = offline.Markup { debater: "ana", words_per_minute: 60, cards, speeches }
+  write_file("ana.json", json.encode(markup))
+}
+
+fn upload_entries(
+  cards: [offline.MarkedCard],
+  speeches: [offline.Speech] = [],
+  options: Str = "",
+) -> CommandResult {
+  write_entries(cards, speeches)
+  run_command("ana.json {options}")
+}
+
 // ## Uploading
 
 test "highlights are moved and saved, and a second upload saves nothing" {
@@ -80,7 +115,7 @@ test "a corrected highlight isn't saved on the same words in the card's next par
   with_server(() => {
     Peers.store("wheat", StoredCard { text: "Wheat will not collapse.", split_into: ["rice"] })
     Peers.store("rice", StoredCard { text: "Rice will collapse." })
-    run = upload_entries([entry("wheat", "Wheat [will collapse].", ["h1"])], [])
+    run = upload_entries([entry("wheat", "Wheat [will collapse].", ["h1"])])
     expect marked("wheat", "ana").is_empty() and marked("rice", "ana").is_empty()
     expect run.exit_code == 1
       and run.stdout.contains(
@@ -171,7 +206,7 @@ test "the report counts every highlight of a card that it couldn't place" {
   with_server(() => {
     card = entry(each("crops", "gone"), "[Seas] [will] [rise].", ["h1", "h2", "h3"])
     other = entry("seas", "Seas rise.")
-    run = upload_entries([card, other], [offline.Speech { name: "1AC", cards: [card.id] }])
+    run = upload_entries([card, other], [speech("1AC", [card.id])])
     expect run.exit_code == 1 and run.stdout.starts_with("Saved 0 of 3 highlights.\n")
     expect run.stdout.contains(", with 3 highlights still to place\n")
   })
@@ -312,22 +347,17 @@ test "a save that's stale, and put off for an hour, isn't waited for" {
   })
 }
 
-fn write_five_cards() {
-  cards = List.filled_by(5, n => offline.MarkedCard { id: "c{n}", text: "Seas rise." })
+fn upload_five_cards() -> CommandResult {
+  cards = List.filled_by(5, n => entry("c{n}", "Seas rise."))
   for card in cards { Peers.store(card.id, StoredCard { text: card.text }) }
-  write_file("five.json", json.encode(offline.Markup {
-    debater: "ana",
-    words_per_minute: 60,
-    cards,
-  }))
+  upload_entries(cards)
 }
 
 test "the upload stops once the server hasn't answered for three cards in a row" {
   with_server(() => {
-    write_five_cards()
     set_peer("evidence", each(:stall, :drop))
     since = checkpoint()
-    run = run_command("five.json")
+    run = upload_five_cards()
     expect run.exit_code == 3
     expect run.stdout.ends_with("  c4: not tried, as the server had stopped answering\n")
     expect not since.outgoing_calls("GET /cards/c2").is_empty()
@@ -343,7 +373,7 @@ test "the upload goes on past any number of cards that are gone, or unanswered n
     }
 
     crops = entry("crops", "[Crops fail] in heat.", ["h1"])
-    run = upload_entries(ids.map(id => entry(id, "Seas rise.")) + [crops], [])
+    run = upload_entries(ids.map(id => entry(id, "Seas rise.")) + [crops])
     expect run.exit_code == 3 and run.stdout.count(": not uploaded (") == 3
     expect marked("crops", "ana") == ["Crops fail"]
   })
@@ -351,13 +381,12 @@ test "the upload goes on past any number of cards that are gone, or unanswered n
 
 test "the upload goes on for as long as the server answers, however badly" {
   with_server(() => {
-    write_five_cards()
     set_peer_behavior(
       "evidence",
       each(Behavior { body: "<html>" }, Behavior { response: :status(500) }),
     )
     since = checkpoint()
-    expect run_command("five.json").exit_code == 3
+    expect upload_five_cards().exit_code == 3
     expect since.outgoing_calls("GET").size == 5
   })
 }
@@ -389,24 +418,6 @@ test "two debaters can upload the same cards at once, and one of them twice" {
 
 // ## A file that lists more than one part of a split card
 
-// Each pair of brackets in the text is a highlight, which takes the next of the ids.
-fn entry(id: Str, bracketed: Str, ids: [Str] = []) -> offline.MarkedCard {
-  var text = "", start: Size = 0, highlights = List<offline.Highlight>()
-  for char in bracketed.chars {
-    match char {
-      '[' => start = text.char_count()
-      ']' => highlights.push(offline.Highlight {
-        id: ids[highlights.size],
-        start,
-        end: text.char_count(),
-      })
-      else => text.push_char(char)
-    }
-  }
-
-  offline.MarkedCard { id, text, highlights }
-}
-
 fn seas_entry() -> offline.MarkedCard { entry("seas", "The [seas will rise].", ["h1"]) }
 
 fn crops_entry() -> offline.MarkedCard {
@@ -420,19 +431,9 @@ fn unsplit_entry() -> offline.MarkedCard {
 fn bare_crops_entry() -> offline.MarkedCard { entry("crops", "Crops will fail within a decade.") }
 
 const both_speeches: List<offline.Speech> = [
-  offline.Speech { name: "1AC", cards: ["seas", "crops"] },
-  offline.Speech { name: "2AC", cards: ["seas"] },
+  speech("1AC", ["seas", "crops"]),
+  speech("2AC", ["seas"]),
 ]
-
-fn upload_entries(
-  cards: [offline.MarkedCard],
-  speeches: [offline.Speech] = both_speeches,
-  options: Str = "",
-) -> CommandResult {
-  markup = offline.Markup { debater: "ana", words_per_minute: 60, cards, speeches }
-  write_file("ana.json", json.encode(markup))
-  run_command("ana.json{options}")
-}
 
 fn with_halves(story: fn()) {
   with_server(() => {
@@ -453,10 +454,10 @@ const six_and_three = """
 
 // Uploads the entries twice, and expects the same report each time, and no save the second time.
 fn expect_steady_report(cards: [offline.MarkedCard], stdout: Str) {
-  expect upload_entries(cards) == CommandResult { stdout }
+  expect upload_entries(cards, both_speeches) == CommandResult { stdout }
 
   since = checkpoint()
-  expect upload_entries(cards) == CommandResult { stdout }
+  expect upload_entries(cards, both_speeches) == CommandResult { stdout }
   expect since.outgoing_calls("POST").is_empty()
 }
 
@@ -473,7 +474,7 @@ test "a highlight that was saved across the split keeps its piece on the other h
     Peers.mark("seas", "h1", 4, 18)
     Peers.mark("crops", "h1", 0, 15)
     since = checkpoint()
-    expect upload_entries([seas_entry(), bare_crops_entry()]) == CommandResult {
+    expect upload_entries([seas_entry(), bare_crops_entry()], both_speeches) == CommandResult {
       stdout: """
         Saved 1 of 1 highlight.
 
@@ -494,7 +495,7 @@ test "erasing a highlight from one half leaves its piece on the other" {
     Peers.mark("seas", "h1", 4, 18)
     Peers.mark("crops", "h1", 0, 15)
     seas = offline.MarkedCard { id: "seas", text: "The seas will rise.", erased: ["h1"] }
-    expect upload_entries([seas, bare_crops_entry()]).exit_code == 0
+    expect upload_entries([seas, bare_crops_entry()], both_speeches).exit_code == 0
     expect saved_on("seas").is_empty() and saved_on("crops") == ["h1 0-15"]
   })
 }
@@ -504,7 +505,7 @@ test "the same words on the other half don't make a tie" {
     Peers.store("seas", StoredCard { text: "Act now.", split_into: ["crops"] })
     Peers.store("crops", StoredCard { text: "Act now. Crops fail." })
     cards = [entry("seas", "[Act now].", ["h1"]), entry("crops", "Act now. [Crops fail].", ["g1"])]
-    run = upload_entries(cards)
+    run = upload_entries(cards, both_speeches)
     expect run.exit_code == 0
     expect run.stdout.contains("1AC: 0:04 for 4 words (offline 0:04)\n")
     expect run.stdout.contains("2AC: 0:02 for 2 words (offline 0:02)\n")
@@ -574,7 +575,7 @@ test "a part that two entries share is timed with both, in either order and on e
 test "a half that can't be read doesn't stop the other" {
   with_halves(() => {
     set_peer_behavior("evidence", Behavior { path: "/cards/crops", response: :status(403) })
-    run = upload_entries([seas_entry(), crops_entry()])
+    run = upload_entries([seas_entry(), crops_entry()], both_speeches)
     expect run.exit_code == 3 and run.stdout.contains("2AC: 0:03 for 3 words (offline 0:03)\n")
     expect saved_on("seas") == ["h1 4-18"]
   })
@@ -587,7 +588,7 @@ test "a part isn't changed while a listed card that it may belong to can't be re
     Peers.split("crops", ["famine"])
     Peers.mark("famine", "h1", 0, 20)
     set_peer_behavior("evidence", Behavior { path: "/cards/crops", response: :status(403) })
-    run = upload_entries([seas_entry(), crops_entry()])
+    run = upload_entries([seas_entry(), crops_entry()], both_speeches)
     expect run.exit_code == 3 and run.stdout.contains("2AC: unknown until seas is uploaded\n")
     expect saved_on("famine") == ["h1 0-20"]
   })
@@ -598,7 +599,7 @@ test "a part isn't changed while a listed card that it may belong to can't be re
 // Uploads the highlight h1 on the card c, which is all of the 1AC.
 fn upload_to_edited(bracketed: Str, take now: StoredCard) -> CommandResult {
   Peers.store("c", now)
-  upload_entries([entry("c", bracketed, ["h1"])], [offline.Speech { name: "1AC", cards: ["c"] }])
+  upload_entries([entry("c", bracketed, ["h1"])], [speech("1AC", ["c"])])
 }
 
 test "a short highlight isn't saved in a sentence that the debater never marked" {
@@ -753,8 +754,7 @@ const no_cards_hint = "The server has none of this file's cards. Check EVIDENCE_
 // Uploads the first of these cards, which are all of the 1AC.
 fn upload_c_and_d(count: Size = 2) -> CommandResult {
   cards = [entry("c", "[Seas rise] fast.", ["h1"]), entry("d", "[Crops fail] fast.", ["h2"])]
-  speech = offline.Speech { name: "1AC", cards: cards[..count].map(card => card.id) }
-  upload_entries(cards[..count], [speech])
+  upload_entries(cards[..count], [speech("1AC", cards[..count].map(card => card.id))])
 }
 
 test "if every card gets a 404, the upload has failed, and the report says to check the address" {
@@ -801,7 +801,7 @@ test "if the server has one of the cards, a 404 means that the other is gone" {
 
 test "a file with no cards is no failure" {
   with_server(() => {
-    expect upload_entries([], []) == CommandResult { stdout: "Saved 0 of 0 highlights.\n" }
+    expect upload_entries([]) == CommandResult { stdout: "Saved 0 of 0 highlights.\n" }
   })
 }
 
@@ -833,10 +833,7 @@ test "the address is blamed, and no speech is timed, just when every answer is a
   with_server(() => {
     cards = List.filled_by(fates.size, n => entry("c{n}", "[Seas rise].", ["h{n}"]))
     for n, card in cards { arrange(card.id, fates[n]) }
-    run = upload_entries(cards, cards.map(card => offline.Speech {
-      name: card.id,
-      cards: [card.id],
-    }))
+    run = upload_entries(cards, cards.map(card => speech(card.id, [card.id])))
 
     if fates.all(fate => fate is :not_found) {
       expect run.exit_code == 3 and run.stdout.count(no_cards_hint) == 1
@@ -955,7 +952,7 @@ test "the upload stops once three cards' saves in a row get only web pages, as i
     cards = List.filled_by(4, n => entry("c{n}", "[Seas rise].", ["h{n}"]))
     for card in cards { Peers.store(card.id, StoredCard { text: card.text }) }
     for _ in 0..15 { Peers.intercept(response, is_passed_on: false) }
-    run = upload_entries(cards, [])
+    run = upload_entries(cards)
     expect run.exit_code == 3 and run.stdout.count(": may not be uploaded (") == 3
     expect run.stdout.ends_with("  c3: not tried, as the server had stopped answering\n")
   })
@@ -971,18 +968,11 @@ fn three_highlights() -> offline.MarkedCard {
   entry("c", text, ["h1", "h2", "h3"])
 }
 
-// The first of the entries is all of the 1AC.
-fn write_entries(cards: [offline.MarkedCard]) {
-  speeches = [offline.Speech { name: "1AC", cards: [cards[0].id] }]
-  markup = offline.Markup { debater: "ana", words_per_minute: 60, cards, speeches }
-  write_file("ana.json", json.encode(markup))
-}
-
 // Only the first of Ana's three highlights can move by itself.
 fn with_edited_card(story: fn()) {
   with_server(() => {
     Peers.store("c", StoredCard { text: edited_text })
-    write_entries([three_highlights()])
+    write_entries([three_highlights()], [speech("1AC", ["c"])])
     story()
   })
 }
@@ -1070,7 +1060,7 @@ test "a quote can cross a split, and a drop reaches every part" {
 test "an answer doesn't reach another entry's card" {
   with_edited_card(() => {
     split_edited_card()
-    write_entries([three_highlights(), entry("d", "collapse soon.")])
+    write_entries([three_highlights(), entry("d", "collapse soon.")], [speech("1AC", ["c"])])
     has_piece = each(false, true)
     if has_piece { Peers.mark("d", "h3", 9, 13) }
     run = answer_and_upload(answers_across_split)
@@ -1214,11 +1204,12 @@ test "each entry with a question shows all its parts on one line, even if anothe
   with_halves(() => {
     Peers.store("c", StoredCard { text: "Ice\r\nmelts\u{1b}[2J" })
     set_peer_behavior("evidence", Behavior { path: "/cards/d", response: :status(403) })
-    write_entries([
+    cards = [
       entry("seas", "[Tides]", ["h2"]),
       entry("d", "[Heat]", ["h3"]),
       entry("c", "[Snow]", ["h1"]),
-    ])
+    ]
+    write_entries(cards, [speech("1AC", ["seas"])])
     expect upload_with_answers().exit_code == 3
     expect answers_file() == """
       # seas now: The seas will rise. Crops will fail within a decade.
@@ -1248,7 +1239,7 @@ test "whatever an id or a card holds, its question can be read back and answered
   )
   with_server(() => {
     Peers.store(odd, StoredCard { text: "Seas rise fast.\nh1: drop\n{odd}" })
-    write_entries([entry(odd, "[Seas rise] fast. [Tides]", ["h1", odd])])
+    write_entries([entry(odd, "[Seas rise] fast. [Tides]", ["h1", odd])], [speech("1AC", [odd])])
     first = upload_with_answers()
     asked = answers_file()
     expect first.exit_code == 1 and asked.lines().count(line => not line.starts_with("#")) == 1
@@ -1315,9 +1306,9 @@ fn three_entries() -> List<offline.MarkedCard> {
 }
 
 const three_speeches: List<offline.Speech> = [
-  offline.Speech { name: "1AC", cards: ["a", "b"] },
-  offline.Speech { name: "2AC", cards: ["c", "a", "c"] },
-  offline.Speech { name: "1AR", cards: [] },
+  speech("1AC", ["a", "b"]),
+  speech("2AC", ["c", "a", "c"]),
+  speech("1AR", []),
 ]
 
 // Only b's highlight can't move by itself.
@@ -1331,7 +1322,7 @@ fn with_three_cards(story: fn()) {
 }
 
 fn upload_three(options: Str, speeches: [offline.Speech] = three_speeches) -> CommandResult {
-  upload_entries(three_entries(), speeches, " {options}")
+  upload_entries(three_entries(), speeches, options)
 }
 
 fn paths_called(since: scenarios.Checkpoint) -> List<Text> {
@@ -1391,7 +1382,7 @@ test "an entry that's left out still stands by itself" {
   with_halves(() => {
     Peers.mark("crops", "h1", 0, 15)
     since = checkpoint()
-    run = upload_entries([unsplit_entry(), crops_entry()], both_speeches, " --speech 2AC")
+    run = upload_entries([unsplit_entry(), crops_entry()], both_speeches, "--speech 2AC")
     expect run.exit_code == 1 and run.stdout.contains("2AC: 0:03 for 3 words (offline 0:06), with")
     expect run.stdout.contains("seas, highlight h2: its words were cut or changed\n")
     expect saved_on("seas") == ["h1 4-18"] and saved_on("crops") == ["h1 0-15"]
@@ -1429,7 +1420,7 @@ test "if every card of the speech gets a 404, the report says to check the addre
 
 test "a speech that lists every entry leaves none out" {
   with_server(() => {
-    run = upload_three("--speech all", [offline.Speech { name: "all", cards: ["c", "b", "a"] }])
+    run = upload_three("--speech all", [speech("all", ["c", "b", "a"])])
     expect run.exit_code == 3
       and run.stdout.lines()[..3] == [
         "Saved 0 of 3 highlights.",
@@ -1466,7 +1457,7 @@ test "unless the name is that of exactly one speech, nothing is sent or written"
     ("2AC", "more than one speech is named 2AC\n"),
   )
   with_three_cards(() => {
-    speeches = three_speeches + [offline.Speech { name: "2AC", cards: ["b"] }]
+    speeches = three_speeches + [speech("2AC", ["b"])]
     since = checkpoint()
     expect upload_three("--speech {name} --answers answers.txt", speeches)
       == CommandResult { exit_code: 2, stderr }
@@ -1506,7 +1497,7 @@ test "a mistake in an entry that's left out is still a mistake" {
     var cards = three_entries()
     cards[1].highlights[0].end = 33
     since = checkpoint()
-    expect upload_entries(cards, three_speeches, " --speech 2AC") == CommandResult {
+    expect upload_entries(cards, three_speeches, "--speech 2AC") == CommandResult {
       exit_code: 2,
       stderr: "can't read the highlights: the highlight h2 needs start < end <= 32\n",
     }
@@ -1555,7 +1546,7 @@ test "a line for an entry that's left out isn't taken for a shorter id's" {
   with_three_cards(() => {
     cards = three_entries() + [entry("d", "[Tides]", ["h2: d"])]
     write_file("answers.txt", "h2: d: [Tides]\n")
-    run = upload_entries(cards, three_speeches, " --speech 1AC --answers answers.txt")
+    run = upload_entries(cards, three_speeches, "--speech 1AC --answers answers.txt")
     expect run.stdout.contains("b, highlight h2: its words were cut or changed\n")
     expect answers_file().ends_with("\nh2: ?\n")
   })
@@ -1567,11 +1558,11 @@ test "a part that's shared with an entry that's left out is timed as it is on th
     for card in ["seas", "crops"] { Peers.split(card, ["famine"]) }
     crops = entry("crops", "Crops will fail within a decade. [Millions will starve].", ["g1"])
     cards = [seas_entry(), crops]
-    expect upload_entries(cards, options: " --speech 2AC").stdout.contains("2AC: 0:03 ")
+    expect upload_entries(cards, both_speeches, "--speech 2AC").stdout.contains("2AC: 0:03 ")
     expect saved_on("famine").is_empty()
 
-    expect upload_entries(cards).stdout.contains("2AC: 0:06 ")
-    expect upload_entries(cards, options: " --speech 2AC").stdout.contains("2AC: 0:06 ")
+    expect upload_entries(cards, both_speeches).stdout.contains("2AC: 0:06 ")
+    expect upload_entries(cards, both_speeches, "--speech 2AC").stdout.contains("2AC: 0:06 ")
   })
 }
 
@@ -1748,13 +1739,14 @@ fn expect_upload_as_modeled(season: Season) {
     var speeches = listed.map(id => (id.name, List.filled(1, id))) + [("all", season.listed)]
     if season.speech is some(ids) { speeches.push(("next", ids.filter(id => listed.has(id)))) }
     cards = listed.map(id => season.file_entry(id))
-    named = speeches.map(((name, ids)) => offline.Speech { name, cards: ids.map(id => id.name) })
+    named = speeches.map(((name, ids)) => speech(name, ids.map(id => id.name)))
 
     answers = listed.flat_map(id => season.answer_lines(id)).join("")
     write_file("answers.txt", answers)
-    var options = ""
-    if season.has_answers { options += " --answers answers.txt" }
-    if season.speech is not none { options += " --speech next" }
+    options = [
+      if season.has_answers { "--answers answers.txt" } else { "" },
+      if season.speech is none { "" } else { "--speech next" },
+    ].join(" ")
 
     first = upload_entries(cards, named, options)
     for card in Id.all {
@@ -1807,7 +1799,7 @@ test "each entry changes and times just its own parts, and a second upload agree
 
 test "uploading any speech changes, times and asks about just its own entries" (
   season: Season,
-  speech: Ids,
+  cards: Ids,
 ) {
-  expect_upload_as_modeled(Season { ..season, speech })
+  expect_upload_as_modeled(Season { ..season, speech: cards })
 }
