@@ -1,16 +1,17 @@
 // These tests run the real main against a fake evidence server, on a simulated network and clock.
-import json { Json }
 import tasks
 import server/scenarios {
-  Behavior, CommandResult, FakeResponse, PeerRequest, Peers, checkpoint, main_host, peer_address,
-  read_file, run_command, set_peer, set_peer_behavior, write_file,
+  Behavior, CommandResult, FakeResponse, Peers, checkpoint, main_host, peer_address, read_file,
+  run_command, set_peer, set_peer_behavior, write_file,
 }
 import ./end_to_end/fake_server { Evidence, Mark, StoredCard, marked, saved_on }
+import ./end_to_end/helpers {
+  answer_and_upload, answers_file, entry, paths_called, short_report, speech, upload_entries,
+  upload_to_edited, upload_unedited, upload_with_answers, write_entries,
+}
 
 with scenarios
 with Peers = Evidence()
-
-// ## Running the command
 
 // Ana marked "seas will rise", "cities flood" and "Crops fail".
 const ana_file = """
@@ -43,41 +44,6 @@ fn expect_all_uploaded() {
   expect marked("seas", "ana") == ["seas will rise", "cities flood"]
   expect marked("crops", "ana") == ["Crops fail"]
   expect marked("seas", "ben") == ["seas"]
-}
-
-// Each pair of brackets in the text is a highlight, which takes the next of the ids.
-fn entry(id: Str, bracketed: Str, ids: [Str] = []) -> offline.MarkedCard {
-  var text = "", start: Size = 0, highlights = List<offline.Highlight>()
-  for char in bracketed.chars {
-    match char {
-      '[' => start = text.char_count()
-      ']' => highlights.push(offline.Highlight {
-        id: ids[highlights.size],
-        start,
-        end: text.char_count(),
-      })
-      else => text.push_char(char)
-    }
-  }
-
-  offline.MarkedCard { id, text, highlights }
-}
-
-fn speech(name: Str, cards: [offline.Name]) -> offline.Speech { offline.Speech { name, cards } }
-
-// Replaces Ana's offline file. She reads a word a second.
-fn write_entries(cards: [offline.MarkedCard], speeches: [offline.Speech] = []) {
-  markup = offline.Markup { debater: "ana", words_per_minute: 60, cards, speeches }
-  write_file("ana.json", json.encode(markup))
-}
-
-fn upload_entries(
-  cards: [offline.MarkedCard],
-  speeches: [offline.Speech] = [],
-  options: Str = "",
-) -> CommandResult {
-  write_entries(cards, speeches)
-  run_command("ana.json {options}")
 }
 
 // ## Uploading
@@ -596,12 +562,6 @@ test "a part isn't changed while a listed card that it may belong to can't be re
 
 // ## A short highlight in a rewritten sentence
 
-// Uploads the highlight h1 on the card c, which is all of the 1AC.
-fn upload_to_edited(bracketed: Str, take now: StoredCard) -> CommandResult {
-  Peers.store("c", now)
-  upload_entries([entry("c", bracketed, ["h1"])], [speech("1AC", ["c"])])
-}
-
 test "a short highlight isn't saved in a sentence that the debater never marked" {
   with_server(() => {
     since = checkpoint()
@@ -856,10 +816,6 @@ fn sign_in_page() -> FakeResponse {
   }
 }
 
-fn upload_unedited() -> CommandResult {
-  upload_to_edited("[Seas rise] fast.", StoredCard { text: "Seas rise fast." })
-}
-
 test "a save that only ever gets a sign-in page is sent five times, and isn't taken as saved" {
   with_server(() => {
     for _ in 0..9 { Peers.intercept(sign_in_page(), is_passed_on: false) }
@@ -975,17 +931,6 @@ fn with_edited_card(story: fn()) {
     write_entries([three_highlights()], [speech("1AC", ["c"])])
     story()
   })
-}
-
-fn upload_with_answers() -> CommandResult { run_command("ana.json --answers answers.txt") }
-
-fn answer_and_upload(answers: Str) -> CommandResult {
-  write_file("answers.txt", answers)
-  upload_with_answers()
-}
-
-fn short_report(first_line: Str, time: Str) -> CommandResult {
-  CommandResult { stdout: "{first_line}\n\nReading time at 60 words a minute\n  1AC: {time}\n" }
 }
 
 test "a dropped highlight comes off the card, and a second upload sends no save" {
@@ -1149,8 +1094,6 @@ const h3_question = """
   """
 
 const both_questions = now_line + h2_question + h3_question
-
-fn answers_file() -> Text { read_file("answers.txt") else panic("no answers file") }
 
 test "each highlight that's set aside is asked about once, and saved once it's answered" {
   with_edited_card(() => {
@@ -1323,10 +1266,6 @@ fn with_three_cards(story: fn()) {
 
 fn upload_three(options: Str, speeches: [offline.Speech] = three_speeches) -> CommandResult {
   upload_entries(three_entries(), speeches, options)
-}
-
-fn paths_called(since: scenarios.Checkpoint) -> List<Text> {
-  since.outgoing_calls("").map(call => "{call.text.words().list()[1]}")
 }
 
 const report_on_2ac = """
