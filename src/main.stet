@@ -68,7 +68,7 @@ spec fn are_all_settled(selected: Selection, answers: Answers, outcomes: [Outcom
   }
 }
 
-fn main() -> u8 {
+pub fn main() -> u8 {
   // Apart from --help, the command only exits with 0 if every selected highlight is saved or
   // dropped.
   claim if result == 0 {

@@ -1,50 +1,22 @@
 // These tests run the real main against a fake evidence server, on a simulated network and clock.
 import tasks
 import server/scenarios {
-  Behavior, CommandResult, FakeResponse, Peers, checkpoint, main_host, peer_address, read_file,
-  run_command, set_peer, set_peer_behavior, write_file,
+  Behavior, CommandResult, FakeResponse, Peers, checkpoint, main_host, read_file, run_command,
+  set_peer, set_peer_behavior, write_file,
 }
 import ./end_to_end/fake_server { Evidence, Mark, StoredCard, marked, saved_on }
 import ./end_to_end/helpers {
   answer_and_upload, answers_file, entry, paths_called, short_report, speech, upload_entries,
   upload_to_edited, upload_unedited, upload_with_answers, write_entries,
 }
+import ./end_to_end/samples {
+  ana_file, bare_crops_entry, both_speeches, crops_entry, edited_text, expect_all_uploaded,
+  seas_entry, three_entries, three_highlights, three_speeches, unsplit_entry, upload_three,
+  with_edited_card, with_halves, with_server, with_three_cards,
+}
 
 with scenarios
 with Peers = Evidence()
-
-// Ana marked "seas will rise", "cities flood" and "Crops fail".
-const ana_file = """
-  \{
-    "debater": "ana",
-    "words_per_minute": 60,
-    "cards": [
-      \{"id": "seas", "text": "In short, seas will rise and cities flood.", "highlights": [
-        \{"id": "h1", "start": 10, "end": 24}, \{"id": "h2", "start": 29, "end": 41}
-      ]},
-      \{"id": "crops", "text": "Crops fail in heat.", "highlights": [
-        \{"id": "h3", "start": 0, "end": 10}
-      ]}
-    ],
-    "speeches": [\{"name": "1AC", "cards": ["seas", "crops"]}, \{"name": "2AC", "cards": ["crops"]}]
-  }
-  """
-
-// Meanwhile, Ben has trimmed one card and highlighted it.
-fn with_server(story: fn()) {
-  bens = Mark { id: "h1", debater: "ben", start: 0, end: 4 }
-  Peers.store("seas", StoredCard { text: "seas will rise and cities flood.", highlights: [bens] })
-  Peers.store("crops", StoredCard { text: "Crops fail in heat." })
-
-  settings: [Str] = ["EVIDENCE_URL={peer_address("evidence")}", "EVIDENCE_TOKEN=placeholder-token"]
-  scenarios.run(main, autostart: false, settings: settings, files: [("ana.json", ana_file)], story)
-}
-
-fn expect_all_uploaded() {
-  expect marked("seas", "ana") == ["seas will rise", "cities flood"]
-  expect marked("crops", "ana") == ["Crops fail"]
-  expect marked("seas", "ben") == ["seas"]
-}
 
 // ## Uploading
 
@@ -383,31 +355,6 @@ test "two debaters can upload the same cards at once, and one of them twice" {
 }
 
 // ## A file that lists more than one part of a split card
-
-fn seas_entry() -> offline.MarkedCard { entry("seas", "The [seas will rise].", ["h1"]) }
-
-fn crops_entry() -> offline.MarkedCard {
-  entry("crops", "[Crops will fail] within a decade.", ["g1"])
-}
-
-fn unsplit_entry() -> offline.MarkedCard {
-  entry("seas", "The [seas will rise]. [Crops will fail] within a decade.", ["h1", "h2"])
-}
-
-fn bare_crops_entry() -> offline.MarkedCard { entry("crops", "Crops will fail within a decade.") }
-
-const both_speeches: List<offline.Speech> = [
-  speech("1AC", ["seas", "crops"]),
-  speech("2AC", ["seas"]),
-]
-
-fn with_halves(story: fn()) {
-  with_server(() => {
-    Peers.store("seas", StoredCard { text: "The seas will rise.", split_into: ["crops"] })
-    Peers.store("crops", StoredCard { text: "Crops will fail within a decade." })
-    story()
-  })
-}
 
 const six_and_three = """
   Saved 2 of 2 highlights.
@@ -916,23 +863,6 @@ test "the upload stops once three cards' saves in a row get only web pages, as i
 
 // ## Answering
 
-const edited_text =
-  "Seas rise fast. Wheat yields may collapse soon. Rich states act now; poor states act now."
-
-fn three_highlights() -> offline.MarkedCard {
-  text = "[Seas rise] fast. Wheat [yields will collapse] soon. Leaders must [act now]."
-  entry("c", text, ["h1", "h2", "h3"])
-}
-
-// Only the first of Ana's three highlights can move by itself.
-fn with_edited_card(story: fn()) {
-  with_server(() => {
-    Peers.store("c", StoredCard { text: edited_text })
-    write_entries([three_highlights()], [speech("1AC", ["c"])])
-    story()
-  })
-}
-
 test "a dropped highlight comes off the card, and a second upload sends no save" {
   with_edited_card(() => {
     bens = Mark { id: "h1", debater: "ben", start: 0, end: 9 }
@@ -1239,34 +1169,6 @@ test "whatever fails, the debater's answers are kept" {
 }
 
 // ## Uploading one speech
-
-fn three_entries() -> List<offline.MarkedCard> {
-  [
-    entry("a", "[Seas rise] fast.", ["h1"]),
-    entry("b", "Wheat [yields will collapse] soon.", ["h2"]),
-    entry("c", "Leaders must [act now].", ["h3"]),
-  ]
-}
-
-const three_speeches: List<offline.Speech> = [
-  speech("1AC", ["a", "b"]),
-  speech("2AC", ["c", "a", "c"]),
-  speech("1AR", []),
-]
-
-// Only b's highlight can't move by itself.
-fn with_three_cards(story: fn()) {
-  with_server(() => {
-    Peers.store("a", StoredCard { text: "Update: Seas rise fast." })
-    Peers.store("b", StoredCard { text: "Wheat yields may collapse soon." })
-    Peers.store("c", StoredCard { text: "Leaders must act now." })
-    story()
-  })
-}
-
-fn upload_three(options: Str, speeches: [offline.Speech] = three_speeches) -> CommandResult {
-  upload_entries(three_entries(), speeches, options)
-}
 
 const report_on_2ac = """
   Saved 2 of 2 highlights.
