@@ -507,6 +507,32 @@ test "a part isn't changed while a listed card that it may belong to can't be re
   })
 }
 
+// Expects h1 to be saved like this once its card has this text, and the 1AC to have any given time.
+fn expect_saved(bracketed: Str, text: Str, saved: Str, time: Str? = none) {
+  with_server(() => {
+    run = upload_to_edited(bracketed, StoredCard { text })
+    expect run.exit_code == 0 and saved_on("c") == [saved]
+    if time is some(line) { expect run == short_report("Saved 1 of 1 highlight.", line) }
+  })
+}
+
+// Expects h1 to be set aside once its card has this text, with this reason and just these places.
+fn expect_set_aside(
+  bracketed: Str,
+  text: Str,
+  reason: Str = "its words were cut or changed",
+  places: [Str] = [],
+) {
+  with_server(() => {
+    since = checkpoint()
+    run = upload_to_edited(bracketed, StoredCard { text })
+    expect run.exit_code == 1 and since.outgoing_calls("POST").is_empty()
+    expect saved_on("c").is_empty() and run.stdout.contains("c, highlight h1: {reason}\n")
+    expect run.stdout.count(" c at ") == places.size
+    for place in places { expect run.stdout.contains("    {place}\n") }
+  })
+}
+
 // ## A short highlight in a rewritten sentence
 
 test "a short highlight isn't saved in a sentence that the debater never marked" {
@@ -535,15 +561,18 @@ test "a short highlight isn't saved in a sentence that the debater never marked"
 
 test "a highlight of up to three words is set aside if it has neither neighbor" {
   (offline_text, text, place) = each(
-    ("Tariffs cause [war] abroad.", "Nobody expects war now.", "c at 15"),
-    ("Experts say [seas will rise] quickly.", "Models show seas will rise slowly.", "c at 12"),
+    (
+      "Tariffs cause [war] abroad.",
+      "Nobody expects war now.",
+      "c at 15: Nobody expects [war] now.",
+    ),
+    (
+      "Experts say [seas will rise] quickly.",
+      "Models show seas will rise slowly.",
+      "c at 12: Models show [seas will rise] slowly.",
+    ),
   )
-  with_server(() => {
-    run = upload_to_edited(offline_text, StoredCard { text })
-    expect run.exit_code == 1 and saved_on("c").is_empty()
-    expect run.stdout.contains("c, highlight h1: it has neither of the words that were beside it\n")
-    expect run.stdout.contains("    {place}: ") and run.stdout.count(" c at ") == 1
-  })
+  expect_set_aside(offline_text, text, "it has neither of the words that were beside it", [place])
 }
 
 test "a highlight is saved if it keeps a neighbor, has four words, or its card was only trimmed" {
@@ -561,10 +590,7 @@ test "a highlight is saved if it keeps a neighbor, has four words, or its card w
       "h1 11-23",
     ),
   )
-  with_server(() => {
-    expect upload_to_edited(offline_text, StoredCard { text }).exit_code == 0
-    expect saved_on("c") == [saved]
-  })
+  expect_saved(offline_text, text, saved)
 }
 
 test "a neighbor counts across a split" {
@@ -577,22 +603,6 @@ test "a neighbor counts across a split" {
 }
 
 // ## An edit that makes a marked word part of another
-
-fn expect_set_aside(bracketed: Str, text: Str) {
-  with_server(() => {
-    since = checkpoint()
-    run = upload_to_edited(bracketed, StoredCard { text })
-    expect run.exit_code == 1 and since.outgoing_calls("POST").is_empty()
-    expect run.stdout.contains("c, highlight h1: its words were cut or changed\n")
-  })
-}
-
-fn expect_saved(bracketed: Str, text: Str, saved: Str) {
-  with_server(() => {
-    expect upload_to_edited(bracketed, StoredCard { text }).exit_code == 0
-    expect saved_on("c") == [saved]
-  })
-}
 
 const monitors = "Monitors say [the U.S.] bombed the school."
 
@@ -611,11 +621,7 @@ test "a word that begins with an abbreviation is timed as one, even if only part
     ("[U.S.-China war] looms.", "U.S.-China war looms.", "h1 0-14"),
     ("A U.S.-[China war] looms.", "Update: A U.S.-China war looms.", "h1 15-24"),
   )
-  with_server(() => {
-    expect upload_to_edited(offline_text, StoredCard { text })
-      == short_report("Saved 1 of 1 highlight.", "0:02 for 2 words (offline 0:02)")
-    expect saved_on("c") == [saved]
-  })
+  expect_saved(offline_text, text, saved, time: "0:02 for 2 words (offline 0:02)")
 }
 
 const experts = "Experts say [we can] win the war."
