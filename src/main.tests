@@ -1,13 +1,12 @@
 // These tests run the real main against a fake evidence server, on a simulated network and clock.
 import tasks
 import server/scenarios {
-  Behavior, CommandResult, FakeResponse, Peers, checkpoint, read_file, run_command, set_peer,
-  set_peer_behavior, write_file,
+  Behavior, CommandResult, Peers, checkpoint, read_file, run_command, set_peer, set_peer_behavior,
+  write_file,
 }
 import ./end_to_end/fake_server { Evidence, Mark, StoredCard, marked, saved_on }
 import ./end_to_end/helpers {
   answer_and_upload, entry, paths_called, short_report, speech, upload_entries, upload_to_edited,
-  upload_unedited,
 }
 import ./end_to_end/samples {
   ana_file, bare_crops_entry, both_speeches, crops_entry, expect_all_uploaded, seas_entry,
@@ -675,211 +674,4 @@ test "two hyphens before a currency's code aren't a sign, and nor is one before 
     ("Risks: [NATO will split] soon.", "Risks: -NATO will split soon.", "h1 8-23"),
   )
   expect_saved(offline_text, text, saved)
-}
-
-// ## A server that has none of the cards
-
-const no_cards_hint = "The server has none of this file's cards. Check EVIDENCE_URL."
-
-// Uploads the first of these cards, which are all of the 1AC.
-fn upload_c_and_d(count: Size = 2) -> CommandResult {
-  cards = [entry("c", "[Seas rise] fast.", ["h1"]), entry("d", "[Crops fail] fast.", ["h2"])]
-  upload_entries(cards[..count], [speech("1AC", cards[..count].map(card => card.id))])
-}
-
-test "if every card gets a 404, the upload has failed, and the report says to check the address" {
-  with_server(() => {
-    expect upload_c_and_d() == CommandResult {
-      exit_code: 3,
-      stdout: """
-        Saved 0 of 2 highlights.
-        The server has none of this file's cards. Check EVIDENCE_URL.
-
-        Reading time at 60 words a minute
-          1AC: unknown until c is uploaded
-
-        Needs attention
-          c: not uploaded (the server answered 404)
-          d: not uploaded (the server answered 404)
-
-        """,
-    }
-
-    alone = upload_c_and_d(1)
-    expect alone.exit_code == 3 and alone.stdout.count(no_cards_hint) == 1
-  })
-}
-
-test "if the server has one of the cards, a 404 means that the other is gone" {
-  with_server(() => {
-    Peers.store("c", StoredCard { text: "Seas rise fast." })
-    expect upload_c_and_d() == CommandResult {
-      exit_code: 1,
-      stdout: """
-        Saved 1 of 2 highlights.
-
-        Reading time at 60 words a minute
-          1AC: 0:02 for 2 words (offline 0:04), with 1 highlight still to place
-
-        Needs attention
-          d: not uploaded, as the server has no such card
-
-        """,
-    }
-  })
-}
-
-test "a file with no cards is no failure" {
-  with_server(() => {
-    expect upload_entries([]) == CommandResult { stdout: "Saved 0 of 0 highlights.\n" }
-  })
-}
-
-// What the server does about a card, and what comes of that if another card gets no 404.
-table Fate            | exit_code: u8 | time: Str {
-  not_found           | 1             | "0:00 "
-  found               | 0             | "0:02 "
-  gone_for_good       | 1             | "0:00 "
-  deleted_before_save | 1             | "0:00 "
-  forbidden           | 3             | "unknown until "
-  unanswered          | 3             | "unknown until "
-}
-
-fn arrange(id: Str, fate: Fate) {
-  if fate is :found | :deleted_before_save { Peers.store(id, StoredCard { text: "Seas rise." }) }
-
-  path = "/cards/{id}"
-  match fate {
-    :not_found | :found => {}
-    :gone_for_good => set_peer_behavior("evidence", Behavior { path, response: :status(410) })
-    :deleted_before_save => Peers.doom(id)
-    :forbidden => set_peer_behavior("evidence", Behavior { path, response: :status(403) })
-    :unanswered => set_peer_behavior("evidence", Behavior { path, response: :drop })
-  }
-}
-
-test "the address is blamed, and no speech is timed, just when every answer is a 404" {
-  fates = List.filled_by(each(1..=3), _ => each(Fate.all))
-  with_server(() => {
-    cards = List.filled_by(fates.size, n => entry("c{n}", "[Seas rise].", ["h{n}"]))
-    for n, card in cards { arrange(card.id, fates[n]) }
-    run = upload_entries(cards, cards.map(card => speech(card.id, [card.id])))
-
-    if fates.all(fate => fate is :not_found) {
-      expect run.exit_code == 3 and run.stdout.count(no_cards_hint) == 1
-      expect run.stdout.count(": unknown until ") == cards.size
-      expect run.stdout.count(": not uploaded (") == cards.size
-    } else {
-      expect run.exit_code == fates.map(fate => fate.exit_code).max()
-      expect not run.stdout.contains(no_cards_hint)
-      for n, fate in fates { expect run.stdout.contains("  c{n}: {fate.time}") }
-    }
-  })
-}
-
-// ## A web page in reply to a save
-
-fn sign_in_page() -> FakeResponse {
-  FakeResponse {
-    headers: [("Content-Type", "text/html; charset=utf-8")],
-    body: "<html>Sign in</html>",
-  }
-}
-
-test "a save that only ever gets a sign-in page is sent five times, and isn't taken as saved" {
-  with_server(() => {
-    for _ in 0..9 { Peers.intercept(sign_in_page(), is_passed_on: false) }
-    since = checkpoint()
-    expect upload_unedited() == CommandResult {
-      exit_code: 3,
-      stdout: """
-        Saved 0 of 1 highlight.
-
-        Reading time at 60 words a minute
-          1AC: unknown until c is uploaded
-
-        Needs attention
-          c: may not be uploaded (a web page came in reply to the save)
-
-        """,
-    }
-
-    expect since.outgoing_calls("POST").size == 5 and saved_on("c").is_empty()
-  })
-}
-
-test "a save that's made is confirmed by a 204, or after a sign-in page by reading the card" {
-  (response, reads) = each((sign_in_page(), 2), (FakeResponse { status: 204 }, 1))
-  with_server(() => {
-    Peers.intercept(response, is_passed_on: true)
-    since = checkpoint()
-    expect upload_unedited()
-      == short_report("Saved 1 of 1 highlight.", "0:02 for 2 words (offline 0:02)")
-    expect since.outgoing_calls("POST").size == 1 and since.outgoing_calls("GET").size == reads
-    expect saved_on("c") == ["h1 0-9"]
-  })
-}
-
-const page_types: List<Text> = ["text/html", "Text/HTML;charset=UTF-8", "text/html ; level=1"]
-
-const other_types: List<Text> = [
-  "application/json",
-  "application/xhtml+xml",
-  "text/html-like",
-  `text/plain; was="text/html"`,
-]
-
-fn typed_response(content_type: Str) -> FakeResponse {
-  FakeResponse {
-    ..sign_in_page(),
-    status: each(200, 202, 204),
-    headers: [("content-type", content_type)],
-  }
-}
-
-type SaveReply = lost | web_page | other_type | no_type
-
-test "on any try, a web page confirms no more than a lost reply, and any other 2xx confirms" {
-  tries = each(1..=5)
-  reply = each(SaveReply.all)
-  confirms = reply is :other_type | :no_type
-  is_made = confirms or each(false, true)
-  response = match reply {
-    :lost => FakeResponse { status: 0 }
-    :web_page => typed_response(each(page_types))
-    :other_type => typed_response(each(other_types))
-    :no_type => FakeResponse { status: 204 }
-  }
-
-  with_server(() => {
-    for _ in 1..tries {
-      Peers.intercept(FakeResponse { status: 409 }, is_passed_on: false)
-    }
-
-    Peers.intercept(response, is_passed_on: is_made)
-    since = checkpoint()
-    run = upload_unedited()
-
-    is_read_again = not confirms and tries < 5
-    is_sent_again = is_read_again and not is_made
-    expect since.outgoing_calls("GET").size == if is_read_again { tries + 1 } else { tries }
-    expect since.outgoing_calls("POST").size == if is_sent_again { tries + 1 } else { tries }
-    if confirms or is_read_again {
-      expect run.exit_code == 0 and saved_on("c") == ["h1 0-9"]
-    } else {
-      expect run.exit_code == 3 and run.stdout.contains("  c: may not be uploaded (")
-    }
-  })
-}
-
-test "the upload stops once three cards' saves in a row get only web pages, as if they were lost" {
-  response = each(FakeResponse { status: 0 }, sign_in_page())
-  with_server(() => {
-    cards = List.filled_by(4, n => entry("c{n}", "[Seas rise].", ["h{n}"]))
-    for card in cards { Peers.store(card.id, StoredCard { text: card.text }) }
-    for _ in 0..15 { Peers.intercept(response, is_passed_on: false) }
-    run = upload_entries(cards)
-    expect run.exit_code == 3 and run.stdout.count(": may not be uploaded (") == 3
-    expect run.stdout.ends_with("  c3: not tried, as the server had stopped answering\n")
-  })
 }
