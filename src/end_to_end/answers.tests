@@ -6,7 +6,7 @@ import ./fake_server { Evidence, Mark, StoredCard, saved_on }
 import ./helpers {
   answer_and_upload, entry, short_report, speech, upload_with_answers, write_entries,
 }
-import ./samples { edited_text, three_highlights, with_edited_card }
+import ./samples { edited_text, three_highlights, with_edited_card, with_server }
 
 with scenarios
 with Peers = Evidence()
@@ -24,6 +24,21 @@ test "a dropped highlight comes off the card, and a second upload sends no save"
 
     since = checkpoint()
     expect upload_with_answers() == run and since.outgoing_calls("POST").is_empty()
+  })
+}
+
+test "a dropped highlight is uploaded once its answer is taken out" {
+  with_server(() => {
+    Peers.store("c", StoredCard { text: "Seas rise fast." })
+    write_entries([entry("c", "[Seas rise] fast.", ["h1"])], [speech("1AC", ["c"])])
+    since = checkpoint()
+    expect answer_and_upload("h1: drop\n")
+      == short_report("Saved 0 of 1 highlight, and dropped 1.", "0:00 for 0 words (offline 0:02)")
+    expect since.outgoing_calls("POST").is_empty()
+
+    expect answer_and_upload("")
+      == short_report("Saved 1 of 1 highlight.", "0:02 for 2 words (offline 0:02)")
+    expect saved_on("c") == ["h1 0-9"]
   })
 }
 

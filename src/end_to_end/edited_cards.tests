@@ -1,7 +1,9 @@
 // Which highlights are saved after a teammate's edit, and which are set aside.
 import server/scenarios { CommandResult, Peers, checkpoint, run_command }
 import ./fake_server { Evidence, StoredCard, marked, saved_on }
-import ./helpers { answer_and_upload, entry, short_report, upload_entries, upload_to_edited }
+import ./helpers {
+  answer_and_upload, entry, short_report, speech, upload_entries, upload_to_edited,
+}
 import ./samples { with_server }
 
 with scenarios
@@ -33,7 +35,45 @@ fn expect_set_aside(
   })
 }
 
-// ## Words that are in more than one place
+// ## What counts as a word
+
+test "a highlight that covers no word is set aside, and the card's other is saved" {
+  with_server(() => {
+    Peers.store("c", StoredCard { text: "Seas rise fast." })
+    card = entry("c", "Seas[ ]rise [fast].", ["h1", "h2"])
+    run = upload_entries([card], [speech("1AC", ["c"])])
+    expect run.exit_code == 1 and saved_on("c") == ["h2 10-14"]
+    expect run.stdout.contains("c, highlight h1: it covers no word\n")
+    expect run.stdout.contains(
+      "1AC: 0:01 for 1 word (offline 0:01), with 1 highlight still to place\n"
+    )
+  })
+}
+
+test "in a script without spaces, a clause moves and is timed as one word" {
+  time = "0:01 for 1 word (offline 0:01)"
+  expect_saved("[海面上升]，城市被淹。", "Update: 海面上升，城市被淹。", "h1 8-12", time)
+}
+
+// ## Words that were moved or repeated
+
+test "a highlight doesn't follow its sentence past another" {
+  expect_set_aside(
+    "[Seas rise]. Crops fail every year.",
+    "Crops fail every year. Seas rise.",
+    "its words were cut, changed or moved, though the same words are elsewhere",
+    ["c at 23: Crops fail every year. [Seas rise]."],
+  )
+}
+
+test "a highlight is set aside if one of two like sentences was cut" {
+  expect_set_aside(
+    "[Act now]. Act now.",
+    "Act now.",
+    "it's as likely that its words were cut as that these are the same ones",
+    ["c at 0: [Act now]."],
+  )
+}
 
 test "a tied highlight isn't saved, and the card's others are" {
   with_server(() => {

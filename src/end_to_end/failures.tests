@@ -1,14 +1,36 @@
-// A server or a network that fails.
+// A server that fails or sends something unexpected, and a network that fails.
 import server/scenarios {
   Behavior, CommandResult, Peers, checkpoint, run_command, set_peer, set_peer_behavior,
 }
 import ../offline { Name }
-import ./fake_server { Evidence, StoredCard, marked }
-import ./helpers { entry, upload_entries }
+import ./fake_server { Evidence, Mark, StoredCard, marked, saved_on }
+import ./helpers { entry, upload_entries, upload_to_edited, upload_unedited }
 import ./samples { expect_all_uploaded, with_server }
 
 with scenarios
 with Peers = Evidence()
+
+// ## Unexpected cards
+
+test "a field that the server's card shouldn't have is ignored" {
+  with_server(() => {
+    body = `{"version": 1, "text": "Seas rise fast.", "highlights": [], "owner": "ben"}`
+    set_peer_behavior("evidence", Behavior { path: "/cards/c", body })
+    expect upload_unedited().exit_code == 0 and saved_on("c") == ["h1 0-9"]
+  })
+}
+
+test "a card isn't uploaded if a teammate's highlight on it has a negative position" {
+  with_server(() => {
+    bens = Mark { id: "b1", debater: "ben", start: -1, end: 4 }
+    now = StoredCard { text: "Seas rise fast.", highlights: [bens] }
+    since = checkpoint()
+    run = upload_to_edited("[Seas rise] fast.", now)
+    expect run.exit_code == 3 and since.outgoing_calls("POST").is_empty()
+    expect run.stdout.contains("  1AC: unknown until c is uploaded\n")
+    expect run.stdout.contains("\n  c: not uploaded (")
+  })
+}
 
 // ## Saves that fail
 

@@ -1,7 +1,7 @@
 // A web page in reply to a save, as a proxy might send.
 import server/scenarios { CommandResult, FakeResponse, Peers, checkpoint }
 import ./fake_server { Evidence, StoredCard, saved_on }
-import ./helpers { entry, short_report, upload_entries, upload_unedited }
+import ./helpers { entry, paths_called, short_report, upload_entries, upload_unedited }
 import ./samples { with_server }
 
 with scenarios
@@ -12,6 +12,10 @@ fn sign_in_page() -> FakeResponse {
     headers: [("Content-Type", "text/html; charset=utf-8")],
     body: "<html>Sign in</html>",
   }
+}
+
+fn error_page(status: u16) -> FakeResponse {
+  FakeResponse { status, headers: [("Content-Type", "text/html")], body: "<html>Sorry</html>" }
 }
 
 test "a save that only ever gets a sign-in page is sent five times, and isn't taken as saved" {
@@ -45,6 +49,25 @@ test "a save that's made is confirmed by a 204, or after a sign-in page by readi
       == short_report("Saved 1 of 1 highlight.", "0:02 for 2 words (offline 0:02)")
     expect since.outgoing_calls("POST").size == 1 and since.outgoing_calls("GET").size == reads
     expect saved_on("c") == ["h1 0-9"]
+  })
+}
+
+test "a save that's forbidden by a web page isn't sent again" {
+  with_server(() => {
+    Peers.intercept(error_page(403), is_passed_on: false)
+    since = checkpoint()
+    run = upload_unedited()
+    expect run.exit_code == 3 and paths_called(since) == ["/cards/c", "/highlights"]
+    expect run.stdout.contains("  c: not uploaded (the peer refused it: 403)\n")
+  })
+}
+
+test "a save that gets a 503 with a web page is sent again, after a new reading" {
+  with_server(() => {
+    Peers.intercept(error_page(503), is_passed_on: false)
+    since = checkpoint()
+    expect upload_unedited().exit_code == 0 and saved_on("c") == ["h1 0-9"]
+    expect paths_called(since) == ["/cards/c", "/highlights", "/cards/c", "/highlights"]
   })
 }
 
