@@ -128,17 +128,6 @@ fn move_one(
   claim keeps_words(old_text, span, new_text, result)
   claim never_guesses(old_text, span, new_text, result)
 
-  // A highlight moves only to a place that scores more than every other that has its words.
-  claim if result is :moved(to) and old_text.phrase_at(span) is some(phrase) {
-    any chosen: Phrase {
-      new_text.covers_exactly(to, chosen) and every other: Phrase {
-        if other != chosen and new_text.has_at(other, old_text, phrase) {
-          scores[phrase].if_at[other.first] < scores[phrase].if_at[chosen.first]
-        }
-      }
-    }
-  }
-
   phrase = old_text.phrase_at(span) else return :set_aside(:no_words, [])
   match choose(phrase, new_text.find_all(old_text, phrase), scores[phrase]) {
     :only(place) => move_to(old_text, span, phrase, new_text, place, is_trim)
@@ -191,37 +180,22 @@ type Choice = only(Phrase) | unsure(Doubt, places: List<Phrase>)
 
 // Chooses among the places that have a highlight's words.
 fn choose(phrase: Phrase, places: [Phrase], scores: Scores) -> Choice {
-  claim if result is :only(chosen) { places.has(chosen) }
-
-  // The chosen place scores more than any other, and more than supposing that the words were cut.
+  // A choice is made only if one place scores as much as the best alignment, cutting doesn't, and
+  // no best alignment has one of the words anywhere else.
   claim if result is :only(chosen) {
-    scores.if_cut < scores.if_at[chosen.first] and every place in places {
-      place == chosen or scores.if_at[place.first] < scores.if_at[chosen.first]
-    }
+    places.has(chosen)
+      and scores.if_cut < scores.best
+      and scores.agree_on(phrase, chosen)
+      and every place in places {
+        (scores.if_at[place.first] >= scores.best) == (place == chosen)
+      }
   }
 
-  // Nobody is asked about a highlight that has one best place, if none of its words can be
-  // elsewhere.
+  // Nobody is asked about a highlight that has such a place.
   claim if places.filter(place => scores.if_at[place.first] >= scores.best) is [place]
       and scores.if_cut < scores.best
       and scores.agree_on(phrase, place) {
     result is :only(_)
-  }
-
-  // A choice is made just if one place scores as much as the best alignment, cutting doesn't, and
-  // no best alignment has one of the words anywhere else.
-  claim if result is :only(chosen) {
-    scores.if_cut < scores.best and scores.agree_on(phrase, chosen) and every place in places {
-      (scores.if_at[place.first] >= scores.best) == (place == chosen)
-    }
-  }
-
-  claim if result is :unsure(_, _) and scores.if_cut < scores.best {
-    every index, place in places {
-      scores.if_at[place.first] < scores.best
-        or not scores.agree_on(phrase, place)
-        or any at, other in places { at != index and scores.if_at[other.first] >= scores.best }
-    }
   }
 
   if places.is_empty() { return :unsure(:changed, []) }
