@@ -14,13 +14,8 @@ pub table Doubt    | explanation: Str {
   answer_tied      | "its answer fits more than one place"
 }
 
-// A highlight that's set aside comes with the places that a person might choose from. Only the
-// debater's answer drops one.
-pub type Move = moved(Span) | dropped | set_aside(Doubt, places: List<Span>)
-
-pub spec fn Move.destination(self) -> Span? {
-  if self is :moved(to) { to } else { none }
-}
+// A highlight that's set aside comes with the places that a person might choose from.
+pub type Move = moved(Span) | set_aside(Doubt, places: List<Span>)
 
 // Scoring keeps a few numbers for each highlight and new word, so this bounds its memory.
 const batch_size = 256
@@ -73,7 +68,6 @@ pub spec fn never_guesses(old_text: Passage, span: Span, new_text: Passage, move
     match move {
       :moved(to) => covers_only_fit(old_text, phrase, new_text, to)
         and keeps_context(old_text, span, new_text, to)
-      :dropped => false
       :set_aside(:stranded, places) => places is [to]
         and covers_only_fit(old_text, phrase, new_text, to)
         and not keeps_context(old_text, span, new_text, to)
@@ -149,7 +143,6 @@ fn move_to(
   claim keeps_words(old_text, span, new_text, result)
   claim match result {
     :moved(to) => new_text.covers_exactly(to, place) and keeps_context(old_text, span, new_text, to)
-    :dropped => false
     :set_aside(doubt, places) => doubt is :stranded
       and places is [to]
       and new_text.covers_exactly(to, place)

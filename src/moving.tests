@@ -11,7 +11,6 @@ fn moved(marked: Str, edited: Str) -> Text {
 
   new_text = Passage(edited)
   match move_all(Passage(marked.replace("[", "").replace("]", "")), [span], new_text)[0] {
-    :dropped => panic("only an answer drops a highlight")
     :moved(to) => {
       var shown = copy new_text.chars
       shown.insert(to.end, ']')

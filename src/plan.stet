@@ -142,10 +142,10 @@ pub fn Plan.new(debater: Str, marked: MarkedCard, answers: Answers, current: Quo
   claim result.is_based_on(current)
   claim result.accounts_for(debater, marked, answers, current)
 
-  // The highlights that move are the ones that `moves_for` moves, and go where it says.
-  claim moves_for(marked, answers, current.passage).size == marked.highlights.size
-  claim every index, move in moves_for(marked, answers, current.passage) {
-    result.moved.get(marked.highlights[index].id) == move.destination()
+  // The highlights that move are the ones that `decide` moves, and go where it says.
+  claim decide(marked, answers, current.passage).size == marked.highlights.size
+  claim every index, decision in decide(marked, answers, current.passage) {
+    result.moved.get(marked.highlights[index].id) == decision.destination()
   }
 
   claim every id, to in result.moved {
@@ -191,12 +191,12 @@ pub fn Plan.new(debater: Str, marked: MarkedCard, answers: Answers, current: Quo
     }
   }
 
-  moves = moves_for(marked, answers, current.passage)
+  decisions = decide(marked, answers, current.passage)
 
   var moved = Map<Text, Span>(), dropped = List<Name>(), set_aside = List<SetAside>()
   for index, highlight in marked.highlights {
     invariant every done in 0..index {
-      moved.get(marked.highlights[done].id) == moves[done].destination()
+      moved.get(marked.highlights[done].id) == decisions[done].destination()
     }
 
     invariant every id, _ in moved {
@@ -204,27 +204,28 @@ pub fn Plan.new(debater: Str, marked: MarkedCard, answers: Answers, current: Quo
     }
 
     invariant every id: Name {
-      dropped.has(id)
-        == any done in 0..index { marked.highlights[done].id == id and moves[done] is :dropped }
+      dropped.has(id) == any done in 0..index {
+        marked.highlights[done].id == id and decisions[done] is :dropped
+      }
     }
 
     invariant every done in 0..index {
-      moves[done] is not :set_aside(_, _)
+      decisions[done] is not :kept(:set_aside(_, _))
         or any review in set_aside { review.highlight == marked.highlights[done] }
     }
 
     invariant every review in set_aside {
       any done in 0..index {
-        review.highlight == marked.highlights[done] and moves[done] is :set_aside(_, _)
+        review.highlight == marked.highlights[done] and decisions[done] is :kept(:set_aside(_, _))
       }
     }
 
     invariant set_aside.size + moved.size + dropped.size == index
 
-    match moves[index] {
-      :moved(span) => moved[highlight.id] = span
+    match decisions[index] {
       :dropped => dropped.push(highlight.id)
-      :set_aside(doubt, places) => set_aside.push(SetAside { highlight, doubt, places })
+      :kept(:moved(span)) => moved[highlight.id] = span
+      :kept(:set_aside(doubt, places)) => set_aside.push(SetAside { highlight, doubt, places })
     }
   }
 
@@ -233,28 +234,32 @@ pub fn Plan.new(debater: Str, marked: MarkedCard, answers: Answers, current: Quo
   Plan { changes, moved, dropped, set_aside }
 }
 
+// Only the debater's answer drops a highlight.
+type Decision = dropped | kept(Move)
+
+spec fn Decision.destination(self) -> Span? {
+  if self is :kept(:moved(to)) { to } else { none }
+}
+
 // An answer decides what happens to its highlight, even if that could have moved by itself.
-fn moves_for(marked: MarkedCard, answers: Answers, current: Passage) -> List<Move> {
+fn decide(marked: MarkedCard, answers: Answers, current: Passage) -> List<Decision> {
   claim result.size == marked.highlights.size
   claim every index, highlight in marked.highlights {
     match answers.to(highlight.id) {
-      :unanswered => moving.keeps_words(
-        Passage(marked.text),
-        highlight.span(),
-        current,
-        result[index],
-      ) and moving.never_guesses(Passage(marked.text), highlight.span(), current, result[index])
+      :unanswered => result[index] is :kept(move)
+        and moving.keeps_words(Passage(marked.text), highlight.span(), current, move)
+        and moving.never_guesses(Passage(marked.text), highlight.span(), current, move)
       :drop => result[index] is :dropped
-      :quote(quote) => quote.leads_to(current, result[index])
+      :quote(quote) => result[index] is :kept(move) and quote.leads_to(current, move)
     }
   }
 
   spans = marked.highlights.map(highlight => highlight.span())
   unaided = moving.move_all(Passage(marked.text), spans, current)
   List.filled_by(spans.size, index => match answers.to(marked.highlights[index].id) {
-    :unanswered => unaided[index]
+    :unanswered => :kept(unaided[index])
     :drop => :dropped
-    :quote(quote) => quote.find_in(current)
+    :quote(quote) => :kept(quote.find_in(current))
   })
 }
 

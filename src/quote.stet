@@ -54,10 +54,9 @@ pub spec fn Quote.marks(self, text: Passage, to: Span) -> Bool {
 
 // A highlight goes where its quote fits. It's set aside just if that isn't exactly one place.
 pub spec fn Quote.leads_to(self, text: Passage, move: Move) -> Bool {
-  if move is :moved(to) {
-    @marks(text, to)
-  } else {
-    move is :set_aside(_, _) and every first: Int { not @fits_only(text, first) }
+  match move {
+    :moved(to) => @marks(text, to)
+    :set_aside(_, _) => every first: Int { not @fits_only(text, first) }
   }
 }
 
