@@ -6,7 +6,7 @@ import ./answering { Answer, Answers }
 import ./moving { Doubt, Move }
 import ./offline { Highlight, MarkedCard, Name }
 import ./quotation { Card, Part, Quotation, SavedHighlight }
-import ./words { Passage, Span, Word }
+import ./words { Passage, Span }
 
 // A change to one debater's highlights on one card. `put` replaces any that has the same id.
 // There's no way to write a quotation's text, or another debater's name, in here.
@@ -34,13 +34,13 @@ pub spec fn Plan.is_based_on(self, current: Quotation) -> Bool {
   }
 }
 
-spec fn Change.names(self, id: Str) -> Bool {
+pub spec fn Change.names(self, id: Str) -> Bool {
   @remove.has(id) or any highlight in @put { highlight.id == id }
 }
 
 // Says that the debater has this highlight on the card once the server has made the change, as
 // README.md describes that.
-spec fn Change.leaves(self, card: Card, debater: Str, id: Str, span: Span) -> Bool {
+pub spec fn Change.leaves(self, card: Card, debater: Str, id: Str, span: Span) -> Bool {
   (any highlight in @put { highlight.id == id and highlight.span() == span })
     or (not @names(id) and card.has_highlight(debater, id, span))
 }
@@ -298,76 +298,4 @@ pub fn Plan.changes_nothing(self) -> Bool {
   claim result == every change in @changes { change.put.size == 0 and change.remove.size == 0 }
 
   @changes.all(change => change.put.is_empty() and change.remove.is_empty())
-}
-
-// Says that one of the highlights that the change leaves the debater on the card touches the word.
-spec fn Change.leaves_marked(self, card: Card, debater: Str, word: Word) -> Bool {
-  any id: Text {
-    any span: Span {
-      @leaves(card, debater, id, span) and word.span.overlaps(span)
-    }
-  }
-}
-
-// Says that each part's count is of the words that the debater has highlighted there after the
-// save.
-pub spec fn Plan.has_counts(
-  self,
-  debater: Str,
-  current: Quotation,
-  counts: Map<Text, Size>,
-) -> Bool {
-  @is_based_on(current)
-    and counts.size == current.parts.size
-    and every index, part in current.parts {
-      counts.get(part.id) is some(count)
-        and count == part.passage.words.count(
-          word => @changes[index].leaves_marked(part.card, debater, word)
-        )
-    }
-}
-
-// Counts the words that the debater will have highlighted on each part once the plan is saved,
-// including those of earlier highlights that it leaves alone.
-pub fn Plan.words_to_read(self, debater: Str, current: Quotation) -> Map<Text, Size> {
-  require @changes.size == current.parts.size
-  claim if @is_based_on(current) and current.has_distinct_parts() {
-    @has_counts(debater, current, result)
-  }
-
-  var counts = Map<Text, Size>()
-  for index, change in @changes {
-    invariant if @is_based_on(current) and current.has_distinct_parts() {
-      counts.size == index
-        and (every id, _ in counts {
-          any done in 0..index { current.parts[done].id == id }
-        })
-        and every done in 0..index {
-          part = current.parts[done]
-          counts.get(part.id) is some(count)
-            and count == part.passage.words.count(
-              word => @changes[done].leaves_marked(part.card, debater, word)
-            )
-        }
-    }
-
-    counts[change.card] = change.words_to_read(debater, current.parts[index])
-  }
-
-  counts
-}
-
-fn Change.words_to_read(self, debater: Str, part: Part) -> Size {
-  claim result == part.passage.words.count(word => @leaves_marked(part.card, debater, word))
-
-  gone = Set.of(@remove + @put.map(highlight => highlight.id))
-  kept = part.card.highlights.filter(saved => saved.debater == debater and not gone.has(saved.id))
-  spans = kept.map(saved => saved.span()) + @put.map(highlight => highlight.span())
-  prove every id: Text { gone.has(id) == @names(id) }
-
-  prove every word in part.passage.words {
-    spans.any(span => word.span.overlaps(span)) == @leaves_marked(part.card, debater, word)
-  }
-
-  part.passage.count_covered(spans)
 }

@@ -1,3 +1,4 @@
+import ./counting
 import ./model
 
 // Ana has marked "seas rise".
@@ -19,7 +20,7 @@ test "a moved highlight is saved against the version that was read" {
   plan = Plan("ana", marked_card(), Answers(), current)
   put: List<Highlight> = [Highlight { id: "h1", start: 0, end: 9 }]
   expect plan.changes == [Change { card: "a", version: 7, put, remove: [] }]
-  expect plan.set_aside.is_empty() and plan.words_to_read("ana", current).values() == [2]
+  expect plan.set_aside.is_empty() and counting.words_to_read(plan, "ana", current).values() == [2]
 }
 
 test "a highlight across a split goes on both cards, and comes off one that lost its words" {
@@ -37,7 +38,7 @@ test "a highlight across a split goes on both cards, and comes off one that lost
     Change { card: "c", version: 3, put, remove: [] },
     Change { card: "d", version: 4, put: [], remove: [] },
   ]
-  expect plan.words_to_read("ana", current).values() == [0, 1, 1, 0]
+  expect counting.words_to_read(plan, "ana", current).values() == [0, 1, 1, 0]
 }
 
 test "a highlight that's already saved isn't sent again" {
@@ -49,20 +50,21 @@ test "a highlight is sent again if the server has a second copy of it on other w
   current = one_card("seas rise fast", [saved("ana", "h1", 0, 9), saved("ana", "h1", 10, 14)])
   plan = Plan("ana", marked_card(), Answers(), current)
   expect plan.changes[0].put == [Highlight { id: "h1", start: 0, end: 9 }]
-  expect plan.words_to_read("ana", current).values() == [2]
+  expect counting.words_to_read(plan, "ana", current).values() == [2]
 }
 
 test "a teammate's highlight isn't mistaken for the debater's, even with the same id" {
   current = one_card("seas rise fast", [saved("ben", "h1", 0, 9), saved("ben", "h2", 10, 14)])
   plan = Plan("ana", marked_card(erased: ["h2"]), Answers(), current)
   expect plan.changes[0].put.size == 1 and plan.changes[0].remove.is_empty()
-  expect plan.words_to_read("ana", current).values() == [2]
+  expect counting.words_to_read(plan, "ana", current).values() == [2]
 }
 
 test "the debater's earlier highlights stay, and are read, unless they were erased" {
   current = one_card("The seas rise fast", [saved("ana", "h2", 0, 8), saved("ana", "h3", 14, 18)])
   plan = Plan("ana", marked_card(erased: ["h3", "never saved"]), Answers(), current)
-  expect plan.changes[0].remove == ["h3"] and plan.words_to_read("ana", current).values() == [3]
+  expect plan.changes[0].remove == ["h3"]
+    and counting.words_to_read(plan, "ana", current).values() == [3]
 }
 
 test "a highlight that's set aside changes nothing, even if it was saved before" {

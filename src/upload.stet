@@ -2,6 +2,7 @@
 import error
 import tasks
 import ./answering { Answers }
+import ./counting
 import ./evidence { Server }
 import ./offline { MarkedCard }
 import ./plan { Plan }
@@ -23,7 +24,7 @@ pub data Receipt { current: Quotation, plan: Plan, words_to_read: Map<Text, Size
 pub spec fn Receipt.is_true_of(self, debater: Str, marked: MarkedCard, answers: Answers) -> Bool {
   (any quotation.gather(id, _, _) returned reading { id == marked.id and reading == @current })
     and @plan.accounts_for(debater, marked, answers, @current)
-    and @plan.has_counts(debater, @current, @words_to_read)
+    and counting.are_counts_for(@plan, debater, @current, @words_to_read)
     and (@plan.changes_nothing()
       or any Server.save(_, name, changes) returned _ {
         name == debater and changes == @plan.changes
@@ -191,7 +192,7 @@ fn upload_card(
       }
     }
 
-    words_to_read = plan.words_to_read(debater, current)
+    words_to_read = counting.words_to_read(plan, debater, current)
     return :uploaded(Receipt { current, plan, words_to_read })
   }
 }
