@@ -112,19 +112,19 @@ pub spec fn Plan.accounts_for(
   }
 }
 
-// Says that the change removes the debater's highlights that were erased or moved off this part,
-// and no others.
+// Says that the change removes the debater's highlights that are unwanted or have moved off this
+// part, and no others. The unwanted ones were erased in the file, or dropped by an answer.
 spec fn Change.removes_just(
   self,
   part: Part,
   debater: Str,
   moved: Map<Text, Span>,
-  erased: [Text],
+  unwanted: [Text],
 ) -> Bool {
   every id: Text {
     is_own = any saved in part.card.highlights { saved.id == id and saved.debater == debater }
     has_left = moved.get(id) is some(to) and part.piece_of(to) is none
-    @remove.has(id) == (is_own and (erased.has(id) or has_left))
+    @remove.has(id) == (is_own and (unwanted.has(id) or has_left))
   }
 }
 
@@ -231,8 +231,8 @@ pub fn Plan.new(debater: Str, marked: MarkedCard, answers: Answers, current: Quo
     }
   }
 
-  erased = marked.erased + dropped
-  changes = current.parts.map(part => change_for(part, debater, moved, erased))
+  unwanted = marked.erased + dropped
+  changes = current.parts.map(part => change_for(part, debater, moved, unwanted))
   Plan { changes, moved, dropped, set_aside }
 }
 
@@ -265,11 +265,13 @@ fn decide(marked: MarkedCard, answers: Answers, current: Passage) -> List<Decisi
   })
 }
 
-fn change_for(part: Part, debater: Str, moved: Map<Text, Span>, erased: [Text]) -> Change {
+// `unwanted` has the ids that were erased in the file, and those that were dropped by an answer.
+fn change_for(part: Part, debater: Str, moved: Map<Text, Span>, unwanted: [Text]) -> Change {
   claim result.card == part.id and result.version == part.card.version
-  claim result.puts_only(part, debater, moved) and result.removes_just(part, debater, moved, erased)
+  claim result.puts_only(part, debater, moved)
+    and result.removes_just(part, debater, moved, unwanted)
   claim every id, to in moved {
-    erased.has(id) or every span: Span {
+    unwanted.has(id) or every span: Span {
       result.leaves(part.card, debater, id, span) == (part.piece_of(to) == span)
     }
   }
@@ -281,9 +283,9 @@ fn change_for(part: Part, debater: Str, moved: Map<Text, Span>, erased: [Text]) 
     Highlight { id, start: piece.start, end: piece.end }
   })
 
-  // A highlight comes off a card if it was erased, or if its words are now all on other cards.
+  // A highlight comes off a card if it's unwanted, or if its words are now all on other cards.
   remove = own.map(saved => saved.id).filter(id => {
-    erased.has(id) or (moved.get(id) is some(span) and part.piece_of(span) is none)
+    unwanted.has(id) or (moved.get(id) is some(span) and part.piece_of(span) is none)
   })
 
   Change { card: part.id, version: part.card.version, put, remove }
