@@ -13,13 +13,13 @@ pub fn Server.from_settings() -> Server {
 }
 
 // `not_found` is a 404, which a wrong address also gets. `gone` is a 410.
-pub type Answer = found(Card) | not_found | gone
+pub type CardReply = found(Card) | not_found | gone
 
-pub fn Answer.card(self) -> Card? {
+pub fn CardReply.card(self) -> Card? {
   if self is :found(card) { card } else { none }
 }
 
-pub fn Server.card(self, id: Str) -> Answer {
+pub fn Server.card(self, id: Str) -> CardReply {
   // Reading a card sends nothing but GETs.
   claim never uses network except [web.Client.get_json]
 

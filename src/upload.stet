@@ -41,9 +41,9 @@ const pause_between_saves: Duration = 500ms
 // several cards to stop the upload, so that one slow card can't block the rest for good.
 const max_unanswered_cards = 3
 
-// Says that each read of a card so far was answered, and with a 404.
+// Says that each read of a card so far got a reply, and that it was a 404.
 pub spec fn all_reads_got_404() -> Bool {
-  Server.card never failed and every Server.card(_, _) returned answer { answer is :not_found }
+  Server.card never failed and every Server.card(_, _) returned reply { reply is :not_found }
 }
 
 // Returns an outcome for each of the selected cards.
@@ -169,8 +169,8 @@ fn upload_card(
     invariant (saves == 0) == all_reads_got_404()
 
     current = {
-      answer = server.card(marked.id)
-      card = answer.card() else return :missing(saves == 0 and answer is :not_found)
+      reply = server.card(marked.id)
+      card = reply.card() else return :missing(saves == 0 and reply is :not_found)
       quotation.gather(marked.id, listed, id => {
         if id == marked.id { card } else { server.card(id).card() }
       })
