@@ -38,15 +38,20 @@ const needs_attention: u8 = 1
 const could_not_start: u8 = 2
 const upload_incomplete: u8 = 3
 
-fn exit_code(outcome: Outcome) -> u8 {
+fn exit_code(outcomes: [Outcome]) -> u8 {
+  if upload.blames_address(outcomes) { return upload_incomplete }
+  outcomes.map(card_exit_code).max() else all_settled
+}
+
+fn card_exit_code(outcome: Outcome) -> u8 {
   match outcome {
     :uploaded(receipt) => if receipt.plan.set_aside.is_empty() {
       all_settled
     } else {
       needs_attention
     }
-    :missing(_) => needs_attention
-    :all_missing | :failed(_) | :not_tried => upload_incomplete
+    :not_found | :gone => needs_attention
+    :failed(_) | :not_tried => upload_incomplete
   }
 }
 
@@ -82,7 +87,8 @@ pub fn main() -> u8 {
   // A failed upload exits with 3, whatever else needs attention, and 2 means that nothing was sent.
   claim every upload.upload_all(_, _, _) returned outcomes {
     result != 2
-      and every outcome in outcomes { outcome is :uploaded(_) | :missing(_) or result == 3 }
+      and (not upload.blames_address(outcomes) or result == 3)
+      and every outcome in outcomes { outcome is :uploaded(_) | :not_found | :gone or result == 3 }
   }
 
   // What's uploaded is the whole file, or else the speech that the command line names.
@@ -148,7 +154,7 @@ pub fn main() -> u8 {
   server = Server.from_settings() catch e { return io.report(could_not_start, "{e}") }
 
   outcomes = upload.upload_all(server, selected, answers)
-  var code = outcomes.map(exit_code).max() else all_settled
+  var code = exit_code(outcomes)
   if answers_path is some(path) {
     asking.ask(path, selected, answers, outcomes) catch e {
       code = io.report(upload_incomplete, "can't add the questions: {e}")

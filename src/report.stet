@@ -24,6 +24,7 @@ pub fn write(selected: Selection, outcomes: [Outcome]) -> Text {
     and result.ends_with(ending)
     and every index, card in selected.cards { reports(lines, card.id, outcomes[index]) }
 
+  is_address_blamed = upload.blames_address(outcomes)
   words_by_part = latest_counts(outcomes)
   var tallies = Map<Text, Tally>(), attention = List<Text>()
   for index, card in selected.cards {
@@ -34,8 +35,8 @@ pub fn write(selected: Selection, outcomes: [Outcome]) -> Text {
 
     invariant every done in 0..index { reports(attention, selected.cards[done].id, outcomes[done]) }
 
-    tallies[card.id] = tally(card, outcomes[index], words_by_part)
-    attention.append(attention_lines(card, outcomes[index]))
+    tallies[card.id] = tally(card, outcomes[index], words_by_part, is_address_blamed)
+    attention.append(attention_lines(card, outcomes[index], is_address_blamed))
   }
 
   marked = selected.cards.sum(card => card.highlights.size)
@@ -46,7 +47,7 @@ pub fn write(selected: Selection, outcomes: [Outcome]) -> Text {
   times = selected.speeches().map(speech => time_line(speech, tallies, pace))
   "Saved {saved} of {marked.with_noun("highlight", "highlights")}{and_dropped}.\n"
     + left_out_line(selected.left_out_count())
-    + address_hint(selected, outcomes)
+    + address_hint(selected, is_address_blamed)
     + section("Reading time at {pace} words a minute", times)
     + section("Needs attention", attention)
 }
@@ -59,8 +60,8 @@ fn left_out_line(count: Int) -> Text {
   if count == 0 { "" } else { "Left out {count.with_noun("other card", "other cards")}.\n" }
 }
 
-fn address_hint(selected: Selection, outcomes: [Outcome]) -> Text {
-  if not outcomes.any(outcome => outcome is :all_missing) { return "" }
+fn address_hint(selected: Selection, is_address_blamed: Bool) -> Text {
+  if not is_address_blamed { return "" }
   whose = if selected.speech is none { "file's" } else { "speech's" }
   "The server has none of this {whose} cards. Check EVIDENCE_URL.\n"
 }
@@ -93,9 +94,10 @@ spec fn Tally.is_true_of(self, card: MarkedCard, outcome: Outcome, all: [Outcome
     :uploaded(receipt) => @unsaved_highlights == receipt.plan.set_aside.size
       and @words_now is some(words)
       and words == receipt.current.parts.sum(part => latest_count(all, part.id) else 0)
-    :missing(_) => @unsaved_highlights == card.highlights.size and @words_now == 0
-    :all_missing | :failed(_) | :not_tried =>
+    :not_found if upload.blames_address(all) =>
       @unsaved_highlights == card.highlights.size and @words_now is none
+    :not_found | :gone => @unsaved_highlights == card.highlights.size and @words_now == 0
+    :failed(_) | :not_tried => @unsaved_highlights == card.highlights.size and @words_now is none
   }
 }
 
@@ -111,21 +113,27 @@ fn latest_counts(outcomes: [Outcome]) -> Map<Text, Size> {
   counts
 }
 
-fn tally(card: MarkedCard, outcome: Outcome, words_by_part: Map<Text, Size>) -> Tally {
+fn tally(
+  card: MarkedCard,
+  outcome: Outcome,
+  words_by_part: Map<Text, Size>,
+  is_address_blamed: Bool,
+) -> Tally {
   words_offline = Passage(card.text).count_covered(card.highlights.map(each => each.span()))
-  match outcome {
-    :uploaded(receipt) => Tally {
-      words_offline,
-      words_now: receipt.current.parts.sum(part => words_by_part[part.id]),
-      unsaved_highlights: receipt.plan.set_aside.size,
-    }
-    :missing(_) => Tally { words_offline, words_now: 0, unsaved_highlights: card.highlights.size }
-    :all_missing | :failed(_) | :not_tried => Tally {
-      words_offline,
-      words_now: none,
-      unsaved_highlights: card.highlights.size,
-    }
+  words_now: Size? = match outcome {
+    :uploaded(receipt) => receipt.current.parts.sum(part => words_by_part[part.id])
+    :not_found if is_address_blamed => none
+    :not_found | :gone => 0
+    :failed(_) | :not_tried => none
   }
+
+  unsaved_highlights = if outcome is :uploaded(receipt) {
+    receipt.plan.set_aside.size
+  } else {
+    card.highlights.size
+  }
+
+  Tally { words_offline, words_now, unsaved_highlights }
 }
 
 fn time_line(speech: Speech, tallies: Map<Text, Tally>, pace: Pace) -> Text {
@@ -191,7 +199,7 @@ spec fn reports(lines: [Text], card: Str, outcome: Outcome) -> Bool {
   }
 }
 
-fn attention_lines(card: MarkedCard, outcome: Outcome) -> List<Text> {
+fn attention_lines(card: MarkedCard, outcome: Outcome, is_address_blamed: Bool) -> List<Text> {
   claim reports(result, card.id, outcome)
 
   match outcome {
@@ -199,8 +207,8 @@ fn attention_lines(card: MarkedCard, outcome: Outcome) -> List<Text> {
       chars = card.text.char_list()
       receipt.plan.set_aside.flat_map(each => review_lines(card.id, chars, each, receipt.current))
     }
-    :missing(_) => ["{card.id}: not uploaded, as the server has no such card"]
-    :all_missing => ["{card.id}: not uploaded (the server answered 404)"]
+    :not_found if is_address_blamed => ["{card.id}: not uploaded (the server answered 404)"]
+    :not_found | :gone => ["{card.id}: not uploaded, as the server has no such card"]
     :failed(failure) => ["{card.id}: {describe(failure)}"]
     :not_tried => ["{card.id}: not tried, as the server had stopped answering"]
   }

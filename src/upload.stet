@@ -11,10 +11,16 @@ import ./selection { Selection }
 
 pub type Outcome =
   | uploaded(Receipt)
-  | missing(got_only_404: Bool)  // The server has no such card.
-  | all_missing  // Every card got only a 404, so the server's address is probably wrong.
+  | not_found  // The first read got a 404, so the card is gone or the address is wrong.
+  | gone       // The read got a 410, or the card was deleted during the upload.
   | failed(Failure)
   | not_tried
+
+// If every card got a 404, the server's address is probably wrong, so each counts as failed.
+// Otherwise a card that wasn't found is gone.
+pub fn blames_address(outcomes: [Outcome]) -> Bool {
+  not outcomes.is_empty() and outcomes.all(outcome => outcome is :not_found)
+}
 
 // `words_to_read` has a count for each part, by its id.
 pub data Receipt { current: Quotation, plan: Plan, words_to_read: Map<Text, Size> }
@@ -55,8 +61,8 @@ pub fn upload_all(server: Server, selected: Selection, answers: Answers) -> List
     }
   }
 
-  // The address is blamed for every card or for none, and just if the server gave only 404s.
-  claim every outcome in result { (outcome is :all_missing) == all_reads_got_404() }
+  // The address is blamed just if there are cards, and the server gave only 404s.
+  claim blames_address(result) == (not result.is_empty() and all_reads_got_404())
   claim if result.is_empty() { Server.card never called }
 
   // Each save is the plan for a selected entry.
@@ -91,8 +97,7 @@ pub fn upload_all(server: Server, selected: Selection, answers: Answers) -> List
       }
     }
 
-    invariant every outcome in outcomes { outcome is not :all_missing }
-    invariant outcomes.all(outcome => outcome is :missing(true)) == all_reads_got_404()
+    invariant outcomes.all(outcome => outcome is :not_found) == all_reads_got_404()
 
     is_offline =
       outcomes.last_items(max_unanswered_cards).count(is_unanswered) == max_unanswered_cards
@@ -105,13 +110,12 @@ pub fn upload_all(server: Server, selected: Selection, answers: Answers) -> List
     )
   }
 
-  if outcomes.all(outcome => outcome is :missing(true)) { return outcomes.map(_ => :all_missing) }
   outcomes
 }
 
 fn is_unanswered(outcome: Outcome) -> Bool {
   match outcome {
-    :uploaded(_) | :missing(_) | :all_missing => false
+    :uploaded(_) | :not_found | :gone => false
     :failed(failure) => evidence.got_no_answer(failure.error)
     :not_tried => true
   }
@@ -130,8 +134,7 @@ fn upload_card(
   proved require marked.has_distinct_ids()
 
   claim if result is :uploaded(receipt) { receipt.is_true_of(debater, marked, answers) }
-  claim result is not :all_missing
-  claim (result is :missing(true)) == all_reads_got_404()
+  claim (result is :not_found) == all_reads_got_404()
 
   // The debater is only told that nothing was uploaded if no save can have got through.
   claim if result is :failed(failure) and not failure.is_in_doubt {
@@ -170,7 +173,8 @@ fn upload_card(
 
     current = {
       reply = server.card(marked.id)
-      card = reply.card() else return :missing(saves == 0 and reply is :not_found)
+      card = reply.card()
+        else return if saves == 0 and reply is :not_found { :not_found } else { :gone }
       quotation.gather(marked.id, listed, id => {
         if id == marked.id { card } else { server.card(id).card() }
       })
