@@ -6,7 +6,7 @@ import ./counting
 import ./evidence { Server }
 import ./offline { MarkedCard }
 import ./plan { Plan }
-import ./quotation { Quotation }
+import ./quotation { Card, Quotation }
 import ./selection { Selection }
 
 pub type Outcome =
@@ -172,12 +172,12 @@ fn upload_card(
     invariant (saves == 0) == all_reads_got_404()
 
     current = {
+      // The entry's own card is read first, since `gather` would take a missing one for trimmed
+      // words, and can't tell a 404 from a 410.
       reply = server.card(marked.id)
       card = reply.card()
         else return if saves == 0 and reply is :not_found { :not_found } else { :gone }
-      quotation.gather(marked.id, listed, id => {
-        if id == marked.id { card } else { server.card(id).card() }
-      })
+      read_other_parts(server, marked.id, card, listed)
     } catch e {
       return :failed(Failure { error: e, is_in_doubt })
     }
@@ -199,6 +199,12 @@ fn upload_card(
     words_to_read = counting.words_to_read(plan, debater, current)
     return :uploaded(Receipt { current, plan, words_to_read })
   }
+}
+
+// Returns the whole quotation of an entry whose card was just read. `gather` asks for that card
+// too, and is given the one in hand, so that the server isn't asked twice.
+fn read_other_parts(server: Server, entry: Str, card: Card, listed: Set<Text>) -> Quotation {
+  quotation.gather(entry, listed, id => if id == entry { card } else { server.card(id).card() })
 }
 
 fn pause(length: Duration) {
