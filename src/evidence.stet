@@ -55,15 +55,19 @@ pub fn Server.save(self, debater: Str, changes: [Change]) {
   // Unlike `Client.request`, this keeps the headers of a 2xx whose body breaks off.
   reply = @api.open("/highlights", request, time_limit: web.default_timeout) catch failure {
     _ = failure.require_success(request)
-    fail unconfirmed("the reply to the save couldn't be read")
+    fail lost_reply("the reply to the save couldn't be read")
   }
 
-  if is_web_page(reply.response) { fail unconfirmed("a web page came in reply to the save") }
+  if is_web_page(reply.response) { fail lost_reply("a web page came in reply to the save") }
   skip_body(reply)
 }
 
-// A proxy's sign-in page says nothing of the save, so it's as if the server's reply was lost.
-fn unconfirmed(take reason: error.Sentence) -> error.Error {
+// A proxy's sign-in page says nothing of the save, and nor does a reply that can't be read, so it's
+// as if the server's reply was lost.
+fn lost_reply(take reason: error.Sentence) -> error.Error {
+  // So it counts toward the cards in a row that stop the upload, even if reads still work.
+  claim was_silent(result)
+
   error.outcome_unknown(reason, :unknown, :peer)
 }
 
@@ -87,7 +91,10 @@ fn skip_body(take reply: web.Call) {
 // Says whether a save was refused because a teammate had changed one of its cards.
 pub fn is_stale(failure: error.Error) -> Bool { failure.code == "409" }
 
-pub fn got_no_answer(failure: error.Error) -> Bool {
+// Says whether nothing was heard from the server itself: it couldn't be reached, it took too long,
+// or its reply was lost. That includes a web page in reply to a save, which `lost_reply` gives the
+// cause `:unknown`. The upload stops after a few such cards in a row.
+pub fn was_silent(failure: error.Error) -> Bool {
   failure.code.is_empty() and failure.cause is :down | :timed_out | :unknown | :gone
 }
 

@@ -45,7 +45,7 @@ const pause_between_saves: Duration = 500ms
 
 // On a tournament's dead network, waiting for every card to time out could take hours. It takes
 // several cards to stop the upload, so that one slow card can't block the rest for good.
-const max_unanswered_cards = 3
+const max_silent_cards = 3
 
 // Says that each read of a card so far got a reply, and that it was a 404.
 pub spec fn all_reads_got_404() -> Bool {
@@ -99,10 +99,9 @@ pub fn upload_all(server: Server, selected: Selection, answers: Answers) -> List
 
     invariant outcomes.all(outcome => outcome is :not_found) == all_reads_got_404()
 
-    is_offline =
-      outcomes.last_items(max_unanswered_cards).count(is_unanswered) == max_unanswered_cards
+    has_stopped = outcomes.last_items(max_silent_cards).count(met_silence) == max_silent_cards
     outcomes.push(
-      if is_offline {
+      if has_stopped {
         :not_tried
       } else {
         upload_card(server, selected.markup.debater, card, answers, listed)
@@ -113,10 +112,12 @@ pub fn upload_all(server: Server, selected: Selection, answers: Answers) -> List
   outcomes
 }
 
-fn is_unanswered(outcome: Outcome) -> Bool {
+// A card whose last save got a web page counts too. So does one that wasn't tried, so that an
+// upload that has stopped doesn't start again.
+fn met_silence(outcome: Outcome) -> Bool {
   match outcome {
     :uploaded(_) | :not_found | :gone => false
-    :failed(failure) => evidence.got_no_answer(failure.error)
+    :failed(failure) => evidence.was_silent(failure.error)
     :not_tried => true
   }
 }
