@@ -17,7 +17,7 @@ pub spec fn is_alignment(old_text: Passage, new_text: Passage, to: [Int]) -> Boo
   to.size == old_text.words.size and every index, at in to {
     at == -1
       or (0 <= at < new_text.words.size
-        and new_text.words[at].letters == old_text.words[index].letters
+        and new_text.words[at].spelling == old_text.words[index].spelling
         and every earlier in 0..index { to[earlier] < at })
   }
 }
@@ -126,7 +126,7 @@ spec fn are_numbered(
     and new_words.size == new_text.words.size
     and every i, old_word in old_text.words {
       every j, new_word in new_text.words {
-        (old_words[i] == new_words[j]) == (old_word.letters == new_word.letters)
+        (old_words[i] == new_words[j]) == (old_word.spelling == new_word.spelling)
       }
     }
 }
@@ -156,11 +156,11 @@ fn number_words(passage: Passage, edit numbers: Map<List<Char>, Int>) -> List<In
   claim are_positions(numbers)
     and every letters, number in old numbers { numbers.get(letters) == number }
   claim result.size == passage.words.size
-    and every at, word in passage.words { numbers.get(word.letters) == result[at] }
+    and every at, word in passage.words { numbers.get(word.spelling) == result[at] }
 
   passage.words.map(word => {
     unused = numbers.size
-    numbers.get_or_insert(word.letters, unused)
+    numbers.get_or_insert(word.spelling, unused)
   })
 }
 

@@ -38,7 +38,7 @@ pub spec fn keeps_context(old_text: Passage, span: Span, new_text: Passage, to: 
 }
 
 spec fn are_same_word(this: Word?, that: Word?) -> Bool {
-  this is some(word) and that?.letters == word.letters
+  this is some(word) and that?.spelling == word.spelling
 }
 
 // Says that one of the best alignments keeps the phrase together here, that none cuts it, and that
@@ -165,7 +165,7 @@ fn keeps_neighbor(old_text: Passage, phrase: Phrase, new_text: Passage, place: P
   [(phrase.first - 1, place.first - 1), (phrase.end, place.end)].any(((was, now)) => {
     old_text.words.get(was) is some(old_word)
       and new_text.words.get(now) is some(new_word)
-      and old_word.letters == new_word.letters
+      and old_word.spelling == new_word.spelling
   })
 }
 

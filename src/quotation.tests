@@ -33,7 +33,7 @@ test "each part's span holds its card's text, and the parts have the quotation's
     expect whole.passage.chars[part.span.start..part.span.end] == part.card.text.char_list()
   }
 
-  expect whole.passage.words.map(word => word.letters)
-    == texts.flat_map(text => Passage(text).words.map(word => word.letters))
+  expect whole.passage.words.map(word => word.spelling)
+    == texts.flat_map(text => Passage(text).words.map(word => word.spelling))
   expect whole.passage == Passage(texts.join("\n"))
 }

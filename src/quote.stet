@@ -30,7 +30,7 @@ fn without_cut_end(chars: [Char]) -> List<Char> { without_cut_start(chars.revers
 // Says that all of the quote's words stand together in the text, from its word `first` on.
 spec fn Quote.fits(self, text: Passage, first: Int) -> Bool {
   0 <= first <= text.words.size - @passage.words.size
-    and every at, word in @passage.words { text.words[first + at].letters == word.letters }
+    and every at, word in @passage.words { text.words[first + at].spelling == word.spelling }
 }
 
 spec fn Quote.fits_only(self, text: Passage, first: Int) -> Bool {

@@ -6,21 +6,24 @@ import unicode
 pub fn is_in_word(chars: [Char], at: Size) -> Bool {
   require at < chars.size
 
+  // Both marks of the ".-" in "U.S.-backed" are in the word. That pair is found by its period,
+  // which is one character back from the hyphen or the apostrophe.
   match kind_of(chars[at]) {
-    :letter => true
-    :joiner => is_between_letters(chars, at)
-    :apostrophe => is_between_letters(chars, at) or extends_abbreviation(chars, at - 1)
-    :hyphen => is_between_letters(chars, at)
-      or extends_abbreviation(chars, at - 1)
+    :spoken => true
+    :joiner => is_between_spoken(chars, at)
+    :apostrophe => is_between_spoken(chars, at) or extends_abbreviation(chars, period_at: at - 1)
+    :hyphen => is_between_spoken(chars, at)
+      or extends_abbreviation(chars, period_at: at - 1)
       or begins_number(chars, at)
-    :period =>
-      is_between_letters(chars, at) or extends_abbreviation(chars, at) or begins_number(chars, at)
+    :period => is_between_spoken(chars, at)
+      or extends_abbreviation(chars, period_at: at)
+      or begins_number(chars, at)
     :separator => false
   }
 }
 
 type CharKind =
-  | letter  // also a digit, or a symbol that's read aloud, such as $ or %
+  | spoken  // a letter, a digit, or a symbol that's read aloud, such as $ or %
   | period
   | hyphen  // or a short dash
   | apostrophe
@@ -35,33 +38,33 @@ fn kind_of(char: Char) -> CharKind {
     ',' | ':' | '·' | '٫' | '٬' => :joiner
 
     // Unicode calls these punctuation, but they're read aloud.
-    '%' | '﹪' | '％' | '٪' | '‰' | '؉' | '‱' | '؊' | '′' | '\u{2033}' | '‴' | '⁗' => :letter
-    '&' | '﹠' | '＆' | '#' | '﹟' | '＃' | '@' | '﹫' | '＠' | '/' | '\u{ff0f}' | '§' => :letter
-    else => if char.is_space() or is_punctuation(char) { :separator } else { :letter }
+    '%' | '﹪' | '％' | '٪' | '‰' | '؉' | '‱' | '؊' | '′' | '\u{2033}' | '‴' | '⁗' => :spoken
+    '&' | '﹠' | '＆' | '#' | '﹟' | '＃' | '@' | '﹫' | '＠' | '/' | '\u{ff0f}' | '§' => :spoken
+    else => if char.is_space() or is_punctuation(char) { :separator } else { :spoken }
   }
 }
 
 fn is_punctuation(char: Char) -> Bool { unicode.category(char).label.starts_with("P") }
 
 // An accent can be a character of its own, and then it counts as part of its letter.
-fn is_alphabetic(char: Char) -> Bool {
+fn is_letter(char: Char) -> Bool {
   unicode.is_letter(char) or unicode.category(char).label.starts_with("M")
 }
 
 fn is_numeral(char: Char) -> Bool { unicode.category(char).label.starts_with("N") }
 
-fn is_between_letters(chars: [Char], at: Size) -> Bool {
-  [at - 1, at + 1].all(side => chars.get(side) is some(char) and kind_of(char) is :letter)
+fn is_between_spoken(chars: [Char], at: Size) -> Bool {
+  [at - 1, at + 1].all(side => chars.get(side) is some(char) and kind_of(char) is :spoken)
 }
 
-// Says that there's a period here and then one hyphen or apostrophe, with a letter or a digit on
-// each side, as in "U.S.-backed" and "U.S.'s".
-fn extends_abbreviation(chars: [Char], at: Int) -> Bool {
-  chars.get(at) == '.'
-    and chars.get(at + 1) is some(mark)
+// Says that there's a period and then one hyphen or apostrophe, with a letter or a digit on each
+// side, as in "U.S.-backed" and "U.S.'s". A symbol won't do, so "fell.-$5" is two words.
+fn extends_abbreviation(chars: [Char], period_at: Int) -> Bool {
+  chars.get(period_at) == '.'
+    and chars.get(period_at + 1) is some(mark)
     and kind_of(mark) is :hyphen | :apostrophe
-    and [at - 1, at + 2].all(side => {
-      chars.get(side) is some(char) and (is_alphabetic(char) or is_numeral(char))
+    and [period_at - 1, period_at + 2].all(side => {
+      chars.get(side) is some(char) and (is_letter(char) or is_numeral(char))
     })
 }
 
@@ -94,5 +97,5 @@ fn starts_with_amount(chars: [Char]) -> Bool {
 // Text can't settle what's a currency's code, so it's any three capitals that no letter follows.
 fn starts_with_currency_code(chars: [Char]) -> Bool {
   chars is ['A'..='Z', 'A'..='Z', 'A'..='Z', ..]
-    and not (chars.get(3) is some(next) and is_alphabetic(next))
+    and not (chars.get(3) is some(next) and is_letter(next))
 }

@@ -1,7 +1,7 @@
 import ./words { Passage, Span }
 
 fn words_of(text: Str) -> List<Text> {
-  Passage(text).words.map(word => Text.from_chars(word.letters))
+  Passage(text).words.map(word => Text.from_chars(word.spelling))
 }
 
 test "spaces and the punctuation around a word aren't part of it" {

@@ -21,7 +21,7 @@ pub fn Span.overlaps(self, other: Span) -> Bool {
   max(@start, other.start) < min(@end, other.end)
 }
 
-pub data Word { span: Span, letters: List<Char> }
+pub data Word { span: Span, spelling: List<Char> }
 
 // Consecutive words of a passage, by their positions in it. There's always at least one.
 pub data Phrase { first: Size, end: Size } where first < end
@@ -34,7 +34,7 @@ pub type Passage { pub readonly chars: List<Char>, pub readonly words: List<Word
 
 spec fn is_written_in(chars: [Char], word: Word) -> Bool {
   word.span.start < word.span.end <= chars.size
-    and word.letters == chars[word.span.start..word.span.end]
+    and word.spelling == chars[word.span.start..word.span.end]
 }
 
 spec fn are_in_order(words: [Word]) -> Bool {
@@ -45,11 +45,11 @@ spec fn are_in_order(words: [Word]) -> Bool {
 
 // What a debater reads aloud from a highlight: each word that it touches, in order.
 pub spec fn Passage.words_under(self, span: Span) -> [List<Char>] {
-  @words.filter(word => word.span.overlaps(span)).map(word => word.letters)
+  @words.filter(word => word.span.overlaps(span)).map(word => word.spelling)
 }
 
 pub spec fn Passage.words_in(self, phrase: Phrase) -> [List<Char>] {
-  @words[phrase.first..phrase.end].map(word => word.letters)
+  @words[phrase.first..phrase.end].map(word => word.spelling)
 }
 
 // The nearest word on each side that the span doesn't touch.
@@ -70,7 +70,7 @@ pub spec fn Passage.is_trim_of(self, original: Passage) -> Bool {
 spec fn Passage.begins_with(self, original: Passage, kept: [Int]) -> Bool {
   kept.size <= @words.size and every index, at in kept {
     0 <= at < original.words.size
-      and original.words[at].letters == @words[index].letters
+      and original.words[at].spelling == @words[index].spelling
       and every earlier in 0..index { kept[earlier] < at }
   }
 }
@@ -108,12 +108,12 @@ pub proof fn is_trim_of_itself(passage: Passage) {
 pub proof fn read_alike(these: [Word], span: Span, those: [Word], other: Span) {
   require these.size == those.size
   require every at in 0..these.size {
-    these[at].letters == those[at].letters
+    these[at].spelling == those[at].spelling
       and these[at].span.overlaps(span) == those[at].span.overlaps(other)
   }
 
-  claim these.filter(word => word.span.overlaps(span)).map(word => word.letters)
-    == those.filter(word => word.span.overlaps(other)).map(word => word.letters)
+  claim these.filter(word => word.span.overlaps(span)).map(word => word.spelling)
+    == those.filter(word => word.span.overlaps(other)).map(word => word.spelling)
 
   if these.size > 0 {
     read_alike(these[..these.size - 1], span, those[..those.size - 1], other)
@@ -147,7 +147,7 @@ pub fn Passage.new(text: Str) -> Passage {
 
     if at < chars.size and is_in_word(chars, at) { continue }
     if start < at {
-      words.push(Word { span: Span { start, end: at }, letters: copy chars[start..at] })
+      words.push(Word { span: Span { start, end: at }, spelling: copy chars[start..at] })
     }
 
     start = at + 1
@@ -162,7 +162,7 @@ pub fn Passage.add_line(edit self, line: Passage) {
   claim @words.size == old @words.size + line.words.size and (old @words).is_prefix_of(@words)
   claim every at, word in line.words {
     added = @words[old @words.size + at]
-    added.letters == word.letters and added.span.is_shifted(word.span, old @chars.size + 1)
+    added.spelling == word.spelling and added.span.is_shifted(word.span, old @chars.size + 1)
   }
 
   start = @chars.size + 1
@@ -188,7 +188,7 @@ pub fn Passage.phrase_at(self, span: Span) -> Phrase? {
   Phrase { first, end: last + 1 }
 }
 
-// Returns the span from the phrase's first letter to its last.
+// Returns the span from the phrase's first character to its last.
 pub fn Passage.span_of(self, phrase: Phrase) -> Span {
   require phrase.end <= @words.size
 
@@ -223,14 +223,14 @@ pub spec fn Passage.has_at(self, place: Phrase, other: Passage, phrase: Phrase) 
     and phrase.end <= other.words.size
     and place.end - place.first == phrase.end - phrase.first
     and every at in 0..phrase.end - phrase.first {
-      @words[place.first + at].letters == other.words[phrase.first + at].letters
+      @words[place.first + at].spelling == other.words[phrase.first + at].spelling
     }
 }
 
 fn are_spelled_alike(these: [Word], those: [Word]) -> Bool {
   require these.size == those.size
 
-  every at in 0..these.size { these[at].letters == those[at].letters }
+  every at in 0..these.size { these[at].spelling == those[at].spelling }
 }
 
 pub fn Passage.can_be_trimmed_to(self, other: Passage) -> Bool {
@@ -245,7 +245,7 @@ pub fn Passage.can_be_trimmed_to(self, other: Passage) -> Bool {
       if other.begins_with(self, rival) and found < rival.size { at <= rival[found] }
     }
 
-    if other.words.get(found) is some(next) and next.letters == word.letters {
+    if other.words.get(found) is some(next) and next.spelling == word.spelling {
       spec kept = kept + [at]
       found += 1
     }

@@ -7,7 +7,7 @@ proof fn reads_on(before: Passage, part: Part, whole: Passage, span: Span) {
     and before.words.is_prefix_of(whole.words)
   require every at, word in part.passage.words {
     added = whole.words[before.words.size + at]
-    added.letters == word.letters and added.span.is_shifted(word.span, part.span.start)
+    added.spelling == word.spelling and added.span.is_shifted(word.span, part.span.start)
   }
 
   claim whole.words_under(span) == before.words_under(span) + part.words_under(span)
