@@ -1,5 +1,7 @@
 // Finds the words in a text, and says which of them a highlight covers. word_rules.stet decides
 // where a word ends.
+part proofs/words
+
 import ./word_rules { is_in_word }
 
 // The characters from `start` up to, but not including, `end`. They're counted in code points.
@@ -79,44 +81,6 @@ spec fn Passage.begins_with(self, original: Passage, kept: [Int]) -> Bool {
 pub spec fn Passage.covers_exactly(self, span: Span, phrase: Phrase) -> Bool {
   phrase.end <= @words.size and every at in 0..@words.size {
     @words[at].span.overlaps(span) == (phrase.first <= at < phrase.end)
-  }
-}
-
-pub proof fn reads_the_phrase(passage: Passage, span: Span, phrase: Phrase) {
-  require passage.covers_exactly(span, phrase)
-  claim passage.words_under(span) == passage.words_in(phrase)
-
-  inside = passage.words[phrase.first..phrase.end]
-  filter_all(inside, word => word.span.overlaps(span))
-}
-
-pub proof fn finds_the_neighbors(passage: Passage, span: Span, phrase: Phrase) {
-  require passage.covers_exactly(span, phrase)
-  claim passage.word_before(span) == passage.words.get(phrase.first - 1)
-  claim passage.word_after(span) == passage.words.get(phrase.end)
-
-  prove passage.words[phrase.first].span.overlaps(span)
-}
-
-pub proof fn is_trim_of_itself(passage: Passage) {
-  claim passage.is_trim_of(passage)
-
-  prove passage.begins_with(passage, range_list(0, passage.words.size))
-}
-
-// Two spans read alike if they touch the same positions in two lists that are spelled alike.
-pub proof fn read_alike(these: [Word], span: Span, those: [Word], other: Span) {
-  require these.size == those.size
-  require every at in 0..these.size {
-    these[at].spelling == those[at].spelling
-      and these[at].span.overlaps(span) == those[at].span.overlaps(other)
-  }
-
-  claim these.filter(word => word.span.overlaps(span)).map(word => word.spelling)
-    == those.filter(word => word.span.overlaps(other)).map(word => word.spelling)
-
-  if these.size > 0 {
-    read_alike(these[..these.size - 1], span, those[..those.size - 1], other)
   }
 }
 
