@@ -51,6 +51,10 @@ pub proof fn second_plan_is_empty(
       if change.put.first() is some(put) {
         prove first.moved.get(put.id) == second.moved.get(put.id)
         prove marked.names(put.id)
+        prove every span: Span {
+          later.parts[index].card.has_highlight(debater, put.id, span) == (span == put.span())
+        }
+
         prove every saved in later.parts[index].card.highlights {
           later.parts[index].card.has_highlight(saved.debater, saved.id, saved.span())
         }
