@@ -90,9 +90,6 @@ There are none.
   only web pages counts as one of the three, even though reads still work.
 - A redirect isn't followed, and fails that card's upload.
 - A field that the file's format doesn't have is an error. One in the server's reply is ignored.
-- If a split card needs no save, its parts' versions aren't checked. So a teammate's edit between two
-  of its reads can send a highlight to review, or throw off a time, until the next upload.
-- A card of over 15,000 words needn't be quick.
 
 ### The answers file
 - A line begins with exactly the id, a colon and a space. Spaces around the answer don't matter, `drop`
