@@ -209,12 +209,6 @@ pub fn gather<E>(id: Str, listed: Set<Text>, read_card: fn(Str) -> Card? fails E
     their_cards = follow(others, next => next != id, read_card)
     spec far = their_cards
 
-    prove every found in far {
-      every next in found.1.split_into {
-        next == id or has_id(far, next) or ask(next, _) returned none
-      }
-    }
-
     theirs = Set.of(their_cards.map(((part, _)) => part))
     cards.retain(((part, _)) => not theirs.has(part))
   }
@@ -230,8 +224,6 @@ pub fn gather<E>(id: Str, listed: Set<Text>, read_card: fn(Str) -> Card? fails E
       whole.leaves_out_theirs(server, id, listed) and whole.has_the_rest(server, id, listed)
     }
   } by {
-    prove are_from(server, near) and are_from(server, far)
-
     // Both walks are complete, so any path from the entry ends in one of them.
     prove has_near(server, id, listed, near)
       and (near.size <= 1 or has_far(server, id, listed, near, far))
